@@ -1,0 +1,47 @@
+// An instruction on its way to a truck, and the trail that it has followed.
+import ./ids { DepotId, InstructionId, TruckId }
+import ./pointers { Pointer }
+
+pub data Instruction { id: InstructionId, truck: TruckId, text: Text }
+
+// An instruction may need several chases. Their attempts are numbered from 1.
+pub data ChaseId { instruction: InstructionId, attempt: Int }
+
+pub data Chase { instruction: Instruction, attempt: Int, trail: Trail }
+
+pub fn Chase.id(self) -> ChaseId { ChaseId { instruction: @instruction.id, attempt: @attempt } }
+
+// Where a chase began, and each pointer that it has followed since.
+pub type Trail { pub readonly origin: DepotId, pub readonly hops: List<Pointer> }
+  // Move counts rise strictly. So a chase may come back to a depot, but only for a later visit of
+  // the truck's.
+  claim every later in 0..@hops.size {
+    every earlier in 0..later { @hops[earlier].moves < @hops[later].moves }
+  }
+  // A chase can't go around in circles: after its first hop, it takes no more hops than the truck
+  // has made moves.
+  claim every at, hop in @hops { at <= hop.moves - @hops[0].moves }
+
+pub fn Trail.new(origin: DepotId) -> Trail { Trail { origin, hops: [] } }
+
+// The depot that the trail leads to.
+pub fn Trail.end(self) -> DepotId { @hops.last()?.depot else @origin }
+
+// Returns the trail with one more hop, or none if the pointer would lead back in time.
+pub fn Trail.following(self, pointer: Pointer) -> Trail? {
+  claim (result is not none) == every hop in @hops { hop.moves < pointer.moves }
+  claim if result is some(longer) {
+    longer.origin == @origin and longer.hops == @hops + [pointer]
+  }
+
+  if not pointer.is_newer_than(@hops.last()) { return none }
+  Trail { origin: @origin, hops: @hops + [pointer] }
+}
+
+// Each depot on the trail once, from its end back to its origin.
+pub fn Trail.way_back(self) -> List<DepotId> {
+  var depots = Set<DepotId>()
+  for hop in reverse @hops { depots.add(hop.depot) }
+  depots.add(@origin)
+  depots.keys()
+}
