@@ -1,7 +1,8 @@
 // Values that several modules' tests use.
-import ./chase { Trail }
-import ./ids { DepotId, TruckId }
+import ./chase { Chase, Instruction, Trail }
+import ./ids { DepotId, InstructionId, TruckId }
 import ./pointers { Pointer }
+import ./protocol { Effect, Event, Packet }
 
 pub const van = TruckId(0)
 
@@ -14,4 +15,21 @@ pub fn trail(origin: Int, hops: [Pointer]) -> Trail {
   }
 
   followed
+}
+
+pub fn instruction(id: Int) -> Instruction {
+  Instruction { id: InstructionId(id), truck: van, text: "Collect load {id}" }
+}
+
+// The first chase of instruction 0.
+pub fn chase_along(origin: Int, hops: [Pointer]) -> Chase {
+  Chase { instruction: instruction(0), attempt: 1, trail: trail(origin, hops) }
+}
+
+pub fn packets(effects: [Effect]) -> List<Packet> {
+  effects.filter_map(effect => if effect is :send(packet) { packet } else { none })
+}
+
+pub fn events(effects: [Effect]) -> List<Event> {
+  effects.filter_map(effect => if effect is :note(_, _, event) { event } else { none })
 }

@@ -1,0 +1,33 @@
+// What depots and trucks say to each other, and what they ask of the world around them.
+//
+// A node uses no network or clock itself. It's handed one packet or timer at a time, and returns
+// the effects that it wants. Any packet may be lost, late or repeated.
+import ./chase { Chase, ChaseId, Trail }
+import ./ids { DepotId, TruckId }
+import ./pointers { Pointer }
+
+// A depot's number for a chase that it's holding, which answers and timers quote.
+pub type Ticket = distinct Int
+
+// From a truck to the depot that it's connected to.
+pub type Uplink =
+  | hello(here: Pointer)
+  | goodbye(next: Pointer)
+  | receipt(Ticket, Chase, here: Pointer)
+
+// From a depot to a truck, which only hears it while it's connected there.
+pub type Downlink = welcome(moves: Int) | offer(Ticket, Chase)
+
+pub type Packet =
+  | up(from: TruckId, to: DepotId, Uplink)
+  | down(from: DepotId, to: TruckId, Downlink)
+
+pub type Timer = | repeat_hello(TruckId, moves: Int)
+
+// Something that happened to a chase, for the report.
+pub type Event = shown(Trail) | copy_ignored
+
+pub type Effect =
+  | send(Packet)
+  | set_timer(after: Duration, Timer)
+  | note(ChaseId, at: DepotId, Event)

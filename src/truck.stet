@@ -1,0 +1,94 @@
+// The rules that a truck follows.
+import ./chase { Chase, Instruction }
+import ./ids { DepotId, InstructionId, TruckId }
+import ./pointers { Pointer }
+import ./protocol { Downlink, Effect, Ticket }
+
+const hello_interval = 1m
+
+pub type Truck {
+  pub readonly id: TruckId,
+  pub readonly position: Pointer,
+  is_welcomed: Bool = false,
+  pub readonly screen: List<Instruction> = [],  // All that the driver has been shown, in order.
+  shown: Set<InstructionId> = Set(),
+}
+  // No instruction is shown twice.
+  claim every later in 0..@screen.size {
+    every earlier in 0..later { @screen[earlier].id != @screen[later].id }
+  }
+  // No other truck's instruction is shown.
+  claim every instruction in @screen { instruction.truck == @id }
+  claim every id: InstructionId { @shown.has(id) == is_on(@screen, id) }
+  // Nothing is wiped from the screen, to be shown again later.
+  claim every method { (old @screen).is_prefix_of(@screen) }
+
+pub spec fn is_on(screen: [Instruction], id: InstructionId) -> Bool {
+  any instruction in screen { instruction.id == id }
+}
+
+pub fn Truck.new(id: TruckId, start: DepotId) -> Truck {
+  Truck { id, position: Pointer { depot: start, moves: 0 } }
+}
+
+// Announces the truck to its depot. It does that until it's welcomed, as the depot may be down.
+pub fn Truck.say_hello(self) -> List<Effect> {
+  [
+    :send(:up(@id, @position.depot, :hello(@position))),
+    :set_timer(hello_interval, :repeat_hello(@id, @position.moves)),
+  ]
+}
+
+pub fn Truck.repeat_hello(self, moves: Int) -> List<Effect> {
+  if moves == @position.moves and not @is_welcomed { @say_hello() } else { [] }
+}
+
+pub fn Truck.move_to(edit self, next: DepotId) -> List<Effect> {
+  // Each move gets a count of its own, even if it's back to an earlier depot.
+  claim @position.depot == next and @position.moves == old @position.moves + 1
+
+  left = @position.depot
+  @position = Pointer { depot: next, moves: @position.moves + 1 }
+  @is_welcomed = false
+  goodbye: Effect = :send(:up(@id, left, :goodbye(@position)))
+  [goodbye] + @say_hello()
+}
+
+pub fn Truck.receive(edit self, message: Downlink) -> List<Effect> {
+  // An instruction that catches up with its truck is on the screen afterward.
+  claim if message is :offer(_, chase) and chase.instruction.truck == @id {
+    is_on(@screen, chase.instruction.id)
+  }
+
+  // The truck signs only for what's on its screen.
+  claim every effect in result {
+    if effect is :send(:up(_, _, :receipt(_, chase, _))) { is_on(@screen, chase.instruction.id) }
+  }
+
+  // It reports a showing just when the screen gains an instruction.
+  claim result.count(effect => effect is :note(_, _, :shown(_))) == @screen.size - old @screen.size
+
+  match message {
+    :welcome(moves) => {
+      if moves == @position.moves { @is_welcomed = true }
+      []
+    }
+    :offer(ticket, chase) => @accept(ticket, chase)
+  }
+}
+
+// A copy is signed for too, since the first receipt may have been lost.
+fn Truck.accept(edit self, ticket: Ticket, chase: Chase) -> List<Effect> {
+  if chase.instruction.truck != @id { return [] }
+
+  is_new = not @shown.has(chase.instruction.id)
+  if is_new {
+    @shown.add(chase.instruction.id)
+    @screen.push(chase.instruction)
+  }
+
+  [
+    :note(chase.id(), @position.depot, if is_new { :shown(chase.trail) } else { :copy_ignored }),
+    :send(:up(@id, @position.depot, :receipt(ticket, chase, @position))),
+  ]
+}
