@@ -18,14 +18,29 @@ pub type Uplink =
 // From a depot to a truck, which only hears it while it's connected there.
 pub type Downlink = welcome(moves: Int) | offer(Ticket, Chase)
 
+// From one depot to another.
+pub type Crosslink = chase(Ticket, Chase) | taken(Ticket) | shortcut(Delivery)
+
+// Says that a chase caught its truck, and where.
+pub data Delivery { chase: ChaseId, truck: TruckId, caught_at: Pointer }
+
 pub type Packet =
   | up(from: TruckId, to: DepotId, Uplink)
   | down(from: DepotId, to: TruckId, Downlink)
+  | across(from: DepotId, to: DepotId, Crosslink)
 
-pub type Timer = | repeat_hello(TruckId, moves: Int)
+pub type Timer = repeat_hello(TruckId, moves: Int) | answer_due(DepotId, Ticket)
 
 // Something that happened to a chase, for the report.
-pub type Event = shown(Trail) | copy_ignored
+pub type Event =
+  | forwarded(Pointer)
+  | offered
+  | no_pointer
+  | no_answer(tried: Pointer)
+  | gave_up
+  | shown(Trail)
+  | copy_ignored
+  | shortened(Pointer)
 
 pub type Effect =
   | send(Packet)

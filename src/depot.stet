@@ -1,0 +1,144 @@
+// The rules that a depot follows.
+import ./chase { Chase, ChaseId }
+import ./ids { DepotId, TruckId }
+import ./pointers { Pointer, Pointers, only_advances }
+import ./protocol { Crosslink, Delivery, Effect, Event, Packet, Ticket, Uplink }
+
+const patience = 10s  // How long a depot waits for an answer.
+const max_tries = 3   // How often it sends a chase along one pointer.
+
+// A chase that nobody has taken off this depot's hands yet. `tried` is the depot's pointer as it
+// was when the stage began.
+data Held { chase: Chase, tried: Pointer?, stage: Stage }
+type Stage = | passing(tries: Int)
+
+pub type Depot {
+  pub readonly id: DepotId,
+  pub readonly pointers: Pointers = Pointers.new(),
+  tickets_issued: Int = 0,
+  held: Map<Ticket, Held> = Map(),
+  // Each chase that has come here, with the pointer that brought it. Without this, a network that
+  // repeats packets would double the copies at every hop.
+  arrivals: Set<(ChaseId, Pointer)> = Set(),
+}
+  // Whatever happens to a depot, a pointer is replaced only by one with a higher move count.
+  claim every method { only_advances(old @pointers, @pointers) }
+
+pub fn Depot.new(id: DepotId) -> Depot { Depot { id } }
+
+pub fn Depot.hear_truck(edit self, truck: TruckId, message: Uplink) -> List<Effect> {
+  match message {
+    :hello(here) => {
+      @pointers.learn(truck, here)
+      [:send(:down(@id, truck, :welcome(here.moves)))]
+    }
+    :goodbye(next) => {
+      @pointers.learn(truck, next)
+      []
+    }
+    :receipt(ticket, chase, here) => {
+      _ = @held.swap_remove(ticket)
+      @pointers.learn(truck, here)
+      @send_shortcuts(chase, here)
+    }
+  }
+}
+
+pub fn Depot.hear_depot(edit self, from: DepotId, message: Crosslink) -> List<Effect> {
+  match message {
+    :chase(ticket, chase) => @take_over(chase) + [@tell(from, :taken(ticket))]
+    :taken(ticket) => {
+      _ = @held.swap_remove(ticket)
+      []
+    }
+    :shortcut(delivery) => @take_shortcut(delivery)
+  }
+}
+
+pub fn Depot.answer_due(edit self, ticket: Ticket) -> List<Effect> {
+  Held { chase, tried, stage } = @held.swap_remove(ticket) else return []
+  if @pointer_for(chase) != tried { return @pass_on(ticket, chase, 1) }
+
+  match stage {
+    :passing(tries) if tries < max_tries => @pass_on(ticket, chase, tries + 1)
+    :passing(_) => {
+      silent = tried else panic("a chase is only passed along a pointer")
+      [@note(chase, :no_answer(silent)), @note(chase, :gave_up)]
+    }
+  }
+}
+
+// The packet that takes a chase one step on, or none if this depot knows of no way forward.
+fn Depot.next_step(self, ticket: Ticket, chase: Chase) -> Packet? {
+  // A chase goes to the depot that this one's pointer names, with that pointer added to its trail.
+  claim if result is some(:across(_, to, :chase(_, onward))) {
+    @pointers.get(chase.instruction.truck) is some(pointer)
+      and to == pointer.depot
+      and onward.trail.hops == chase.trail.hops + [pointer]
+      and onward.instruction == chase.instruction
+  }
+
+  pointer = try @pointer_for(chase)
+  if pointer.depot == @id {
+    return :down(@id, chase.instruction.truck, :offer(ticket, chase))
+  }
+
+  trail = try chase.trail.following(pointer)
+  :across(@id, pointer.depot, :chase(ticket, Chase { ..chase, trail }))
+}
+
+fn Depot.pass_on(edit self, ticket: Ticket, chase: Chase, tries: Int) -> List<Effect> {
+  (some(pointer), some(packet)) = (@pointer_for(chase), @next_step(ticket, chase))
+    else return [@note(chase, :no_pointer), @note(chase, :gave_up)]
+
+  [
+    @note(chase, if packet is :down(_, _, _) { :offered } else { :forwarded(pointer) }),
+    :send(packet),
+    @hold(ticket, chase, :passing(tries)),
+  ]
+}
+
+fn Depot.take_over(edit self, chase: Chase) -> List<Effect> {
+  if chase.trail.hops.last() is some(followed) {
+    if @arrivals.has((chase.id(), followed)) { return [] }
+    @arrivals.add((chase.id(), followed))
+
+    // The chase may be the first that this depot hears of the truck's visit.
+    @pointers.learn(chase.instruction.truck, followed)
+  }
+
+  @pass_on(@issue_ticket(), chase, 1)
+}
+
+// Each depot is told directly, so one that has crashed doesn't keep the news from those before it.
+fn Depot.send_shortcuts(edit self, chase: Chase, caught_at: Pointer) -> List<Effect> {
+  delivery = Delivery { chase: chase.id(), truck: chase.instruction.truck, caught_at }
+  others = chase.trail.way_back().filter(depot => depot != @id)
+  @take_shortcut(delivery) + others.map(depot => @tell(depot, :shortcut(delivery)))
+}
+
+fn Depot.take_shortcut(edit self, delivery: Delivery) -> List<Effect> {
+  var effects = List<Effect>()
+  if @pointers.learn(delivery.truck, delivery.caught_at) {
+    effects.push(:note(delivery.chase, @id, :shortened(delivery.caught_at)))
+  }
+
+  effects
+}
+
+// Keeps the chase until it's answered for, or the timer that this returns goes off.
+fn Depot.hold(edit self, ticket: Ticket, chase: Chase, stage: Stage) -> Effect {
+  @held[ticket] = Held { chase, tried: @pointer_for(chase), stage }
+  :set_timer(patience, :answer_due(@id, ticket))
+}
+
+fn Depot.issue_ticket(edit self) -> Ticket {
+  @tickets_issued += 1
+  Ticket(@tickets_issued)
+}
+
+fn Depot.pointer_for(self, chase: Chase) -> Pointer? { @pointers.get(chase.instruction.truck) }
+
+fn Depot.tell(self, to: DepotId, message: Crosslink) -> Effect { :send(:across(@id, to, message)) }
+
+fn Depot.note(self, chase: Chase, event: Event) -> Effect { :note(chase.id(), @id, event) }

@@ -1,0 +1,81 @@
+import ./samples { chase_along, events, packets, pointer, van }
+
+// The depot under test is number 1, and chases come to it from number 0.
+const here = DepotId(1)
+const sender = DepotId(0)
+const senders_ticket = Ticket(77)
+const first_ticket = Ticket(1)
+
+fn depot_knowing(known: Pointer) -> Depot {
+  var depot = Depot.new(here)
+  _ = depot.hear_truck(van, if known.depot == here { :hello(known) } else { :goodbye(known) })
+  depot
+}
+
+// Hands the depot a chase that was led to it by this move.
+fn Depot.be_chased(edit self, moves: Int) -> List<Effect> {
+  @hear_depot(sender, :chase(senders_ticket, chase_along(0, [pointer(1, moves)])))
+}
+
+test "a chase is acknowledged, and forwarded to where the truck went" {
+  var depot = depot_knowing(pointer(2, 2))
+  onward = chase_along(0, [pointer(1, 1), pointer(2, 2)])
+  expect packets(depot.be_chased(1)) == [
+    :across(here, DepotId(2), :chase(first_ticket, onward)),
+    :across(here, sender, :taken(senders_ticket)),
+  ]
+
+  _ = depot.hear_depot(DepotId(2), :taken(first_ticket))
+  expect depot.answer_due(first_ticket) == []
+}
+
+test "a repeated chase is only acknowledged" {
+  var depot = depot_knowing(pointer(2, 2))
+  _ = depot.be_chased(1)
+  expect depot.be_chased(1) == [:send(:across(here, sender, :taken(senders_ticket)))]
+}
+
+test "a late hello doesn't undo a goodbye" {
+  var depot = depot_knowing(pointer(2, 2))
+  _ = depot.hear_truck(van, :hello(pointer(1, 1)))
+  expect depot.pointers.get(van) == pointer(2, 2)
+}
+
+test "a depot that missed the truck's return doesn't send the chase along its old pointer" {
+  var depot = depot_knowing(pointer(0, 2))
+  expect events(depot.be_chased(3)) == [:offered]
+}
+
+test "a silent depot gets three tries" {
+  var depot = depot_knowing(pointer(2, 2))
+  _ = depot.be_chased(1)
+  for _ in 0..2 {
+    expect events(depot.answer_due(first_ticket)) == [:forwarded(pointer(2, 2))]
+  }
+
+  expect events(depot.answer_due(first_ticket))[0] == :no_answer(pointer(2, 2))
+}
+
+test "a chase follows a truck that left while it was being offered" {
+  var depot = depot_knowing(pointer(1, 1))
+  expect events(depot.be_chased(1)) == [:offered]
+  _ = depot.hear_truck(van, :goodbye(pointer(3, 2)))
+  expect events(depot.answer_due(first_ticket)) == [:forwarded(pointer(3, 2))]
+}
+
+test "a delivery sends a shortcut to each depot on the trail" {
+  var depot = depot_knowing(pointer(1, 3))
+  chase = chase_along(0, [pointer(3, 1), pointer(2, 2), pointer(1, 3)])
+  shortcut: Crosslink =
+    :shortcut(Delivery { chase: chase.id(), truck: van, caught_at: pointer(1, 3) })
+  expect packets(depot.hear_truck(van, :receipt(first_ticket, chase, pointer(1, 3))))
+    == [2, 3, 0].map(to => Packet.across(here, DepotId(to), shortcut))
+}
+
+test "a shortcut is taken only if it's news" {
+  var depot = depot_knowing(pointer(2, 4))
+  caught_at = pointer(3, each(3, 4, 5))
+  delivery = Delivery { chase: chase_along(0, []).id(), truck: van, caught_at }
+  _ = depot.hear_depot(DepotId(3), :shortcut(delivery))
+  expect depot.pointers.get(van) == if caught_at.moves == 5 { caught_at } else { pointer(2, 4) }
+}
