@@ -3,6 +3,7 @@ import ./chase { Chase, ChaseId }
 import ./ids { DepotId, TruckId }
 import ./pointers { Pointer, Pointers, only_advances }
 import ./protocol { Crosslink, Delivery, Effect, Event, Packet, Ticket, Uplink }
+import ./roads { Roads }
 
 const patience = 10s  // How long a depot waits for an answer.
 const max_tries = 3   // How often it sends a chase along one pointer.
@@ -10,10 +11,11 @@ const max_tries = 3   // How often it sends a chase along one pointer.
 // A chase that nobody has taken off this depot's hands yet. `tried` is the depot's pointer as it
 // was when the stage began.
 data Held { chase: Chase, tried: Pointer?, stage: Stage }
-type Stage = | passing(tries: Int)
+type Stage = passing(tries: Int) | searching(radius: Int, asked: Size)
 
 pub type Depot {
   pub readonly id: DepotId,
+  roads: Frozen<Roads>,
   pub readonly pointers: Pointers = Pointers.new(),
   tickets_issued: Int = 0,
   held: Map<Ticket, Held> = Map(),
@@ -24,7 +26,7 @@ pub type Depot {
   // Whatever happens to a depot, a pointer is replaced only by one with a higher move count.
   claim every method { only_advances(old @pointers, @pointers) }
 
-pub fn Depot.new(id: DepotId) -> Depot { Depot { id } }
+pub fn Depot.new(id: DepotId, roads: Frozen<Roads>) -> Depot { Depot { id, roads } }
 
 pub fn Depot.hear_truck(edit self, truck: TruckId, message: Uplink) -> List<Effect> {
   match message {
@@ -51,6 +53,16 @@ pub fn Depot.hear_depot(edit self, from: DepotId, message: Crosslink) -> List<Ef
       _ = @held.swap_remove(ticket)
       []
     }
+    :query(ticket, truck, newer_than) => {
+      known = @pointers.get(truck) else return []
+      if known.is_newer_than(newer_than) { [@tell(from, :lead(ticket, truck, known))] } else { [] }
+    }
+    // The chase moves on when its timer goes off, by which time the best lead should be in.
+    :lead(ticket, truck, pointer) => {
+      if not @pointers.learn(truck, pointer) { return [] }
+      held = @held.get(ticket) else return []
+      [@note(held.chase, :got_lead(from, pointer))]
+    }
     :shortcut(delivery) => @take_shortcut(delivery)
   }
 }
@@ -63,7 +75,11 @@ pub fn Depot.answer_due(edit self, ticket: Ticket) -> List<Effect> {
     :passing(tries) if tries < max_tries => @pass_on(ticket, chase, tries + 1)
     :passing(_) => {
       silent = tried else panic("a chase is only passed along a pointer")
-      [@note(chase, :no_answer(silent)), @note(chase, :gave_up)]
+      [@note(chase, :no_answer(silent))] + @search(ticket, chase, 1)
+    }
+    :searching(radius, asked) => {
+      can_widen = @roads.around(@id, radius + 1).size > asked
+      if can_widen { @search(ticket, chase, radius * 2) } else { [@note(chase, :gave_up)] }
     }
   }
 }
@@ -89,13 +105,21 @@ fn Depot.next_step(self, ticket: Ticket, chase: Chase) -> Packet? {
 
 fn Depot.pass_on(edit self, ticket: Ticket, chase: Chase, tries: Int) -> List<Effect> {
   (some(pointer), some(packet)) = (@pointer_for(chase), @next_step(ticket, chase))
-    else return [@note(chase, :no_pointer), @note(chase, :gave_up)]
+    else return [@note(chase, :no_pointer)] + @search(ticket, chase, 1)
 
   [
     @note(chase, if packet is :down(_, _, _) { :offered } else { :forwarded(pointer) }),
     :send(packet),
     @hold(ticket, chase, :passing(tries)),
   ]
+}
+
+// The nearer depots are asked again in each round, in case a packet was lost.
+fn Depot.search(edit self, ticket: Ticket, chase: Chase, radius: Int) -> List<Effect> {
+  asked = @roads.around(@id, radius)
+  query: Crosslink = :query(ticket, chase.instruction.truck, @pointer_for(chase))
+  timer = @hold(ticket, chase, :searching(radius, asked.size))
+  [@note(chase, :searched(radius, asked)), timer] + asked.map(depot => @tell(depot, query))
 }
 
 fn Depot.take_over(edit self, chase: Chase) -> List<Effect> {

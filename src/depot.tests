@@ -1,4 +1,4 @@
-import ./samples { chase_along, events, packets, pointer, van }
+import ./samples { chase_along, depots, events, packets, pointer, van }
 
 // The depot under test is number 1, and chases come to it from number 0.
 const here = DepotId(1)
@@ -6,8 +6,14 @@ const sender = DepotId(0)
 const senders_ticket = Ticket(77)
 const first_ticket = Ticket(1)
 
+fn new_depot() -> Depot {
+  var roads = Roads.new()
+  roads.lay(depots([0, 1, 2, 3, 4]))
+  Depot.new(here, Frozen.of(roads))
+}
+
 fn depot_knowing(known: Pointer) -> Depot {
-  var depot = Depot.new(here)
+  var depot = new_depot()
   _ = depot.hear_truck(van, if known.depot == here { :hello(known) } else { :goodbye(known) })
   depot
 }
@@ -46,14 +52,15 @@ test "a depot that missed the truck's return doesn't send the chase along its ol
   expect events(depot.be_chased(3)) == [:offered]
 }
 
-test "a silent depot gets three tries" {
+test "a silent depot gets three tries, and then a search begins" {
   var depot = depot_knowing(pointer(2, 2))
   _ = depot.be_chased(1)
   for _ in 0..2 {
     expect events(depot.answer_due(first_ticket)) == [:forwarded(pointer(2, 2))]
   }
 
-  expect events(depot.answer_due(first_ticket))[0] == :no_answer(pointer(2, 2))
+  expect events(depot.answer_due(first_ticket))
+    == [:no_answer(pointer(2, 2)), :searched(1, depots([0, 2]))]
 }
 
 test "a chase follows a truck that left while it was being offered" {
@@ -78,4 +85,32 @@ test "a shortcut is taken only if it's news" {
   delivery = Delivery { chase: chase_along(0, []).id(), truck: van, caught_at }
   _ = depot.hear_depot(DepotId(3), :shortcut(delivery))
   expect depot.pointers.get(van) == if caught_at.moves == 5 { caught_at } else { pointer(2, 4) }
+}
+
+test "a search doubles its radius until it has asked everyone" {
+  var depot = depot_knowing(pointer(2, 2))
+  _ = depot.be_chased(1)
+  for _ in 0..3 { _ = depot.answer_due(first_ticket) }
+  expect events(depot.answer_due(first_ticket)) == [:searched(2, depots([0, 2, 3]))]
+  expect events(depot.answer_due(first_ticket)) == [:searched(4, depots([0, 2, 3, 4]))]
+  expect events(depot.answer_due(first_ticket)) == [:gave_up]
+  expect depot.answer_due(first_ticket) == []
+}
+
+test "a search follows the newest of its leads" {
+  var depot = depot_knowing(pointer(2, 2))
+  _ = depot.be_chased(1)
+  for _ in 0..3 { _ = depot.answer_due(first_ticket) }
+  for lead in [pointer(3, 3), pointer(4, 5), pointer(0, 4)] {
+    _ = depot.hear_depot(sender, :lead(first_ticket, van, lead))
+  }
+
+  expect events(depot.answer_due(first_ticket)) == [:forwarded(pointer(4, 5))]
+}
+
+test "a query is answered only with news" {
+  var depot = depot_knowing(pointer(2, 2))
+  expect depot.hear_depot(sender, :query(senders_ticket, van, pointer(2, 2))) == []
+  expect packets(depot.hear_depot(sender, :query(senders_ticket, van, each(none, pointer(1, 1)))))
+    == [:across(here, sender, :lead(senders_ticket, van, pointer(2, 2)))]
 }

@@ -19,7 +19,12 @@ pub type Uplink =
 pub type Downlink = welcome(moves: Int) | offer(Ticket, Chase)
 
 // From one depot to another.
-pub type Crosslink = chase(Ticket, Chase) | taken(Ticket) | shortcut(Delivery)
+pub type Crosslink =
+  | chase(Ticket, Chase)
+  | taken(Ticket)
+  | query(Ticket, TruckId, newer_than: Pointer?)
+  | lead(Ticket, TruckId, Pointer)
+  | shortcut(Delivery)
 
 // Says that a chase caught its truck, and where.
 pub data Delivery { chase: ChaseId, truck: TruckId, caught_at: Pointer }
@@ -37,6 +42,8 @@ pub type Event =
   | offered
   | no_pointer
   | no_answer(tried: Pointer)
+  | searched(radius: Int, asked: List<DepotId>)
+  | got_lead(from: DepotId, Pointer)
   | gave_up
   | shown(Trail)
   | copy_ignored

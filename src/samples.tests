@@ -33,3 +33,5 @@ pub fn packets(effects: [Effect]) -> List<Packet> {
 pub fn events(effects: [Effect]) -> List<Event> {
   effects.filter_map(effect => if effect is :note(_, _, event) { event } else { none })
 }
+
+pub fn depots(numbers: [Int]) -> List<DepotId> { numbers.map(number => DepotId(number)) }
