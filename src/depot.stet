@@ -1,12 +1,24 @@
 // The rules that a depot follows.
-import ./chase { Chase, ChaseId }
-import ./ids { DepotId, TruckId }
+import ./chase { Chase, ChaseId, Instruction, Trail }
+import ./ids { DepotId, InstructionId, TruckId }
 import ./pointers { Pointer, Pointers, only_advances }
 import ./protocol { Crosslink, Delivery, Effect, Event, Packet, Ticket, Uplink }
 import ./roads { Roads }
 
 const patience = 10s  // How long a depot waits for an answer.
 const max_tries = 3   // How often it sends a chase along one pointer.
+
+// How long an instruction's first depot waits to hear of a delivery, before it chases again.
+table retry_delay(attempt: Int) -> Duration {
+  1    => 5m
+  2    => 10m
+  3    => 20m
+  4    => 40m
+  else => 1h
+}
+
+// An instruction that a manager gave to this depot, and the number of chases that it has had.
+pub data Unconfirmed { instruction: Instruction, attempts: Int = 0 }
 
 // A chase that nobody has taken off this depot's hands yet. `tried` is the depot's pointer as it
 // was when the stage began.
@@ -17,6 +29,7 @@ pub type Depot {
   pub readonly id: DepotId,
   roads: Frozen<Roads>,
   pub readonly pointers: Pointers = Pointers.new(),
+  pub readonly outbox: Map<InstructionId, Unconfirmed> = Map(),
   tickets_issued: Int = 0,
   held: Map<Ticket, Held> = Map(),
   // Each chase that has come here, with the pointer that brought it. Without this, a network that
@@ -25,10 +38,47 @@ pub type Depot {
 }
   // Whatever happens to a depot, a pointer is replaced only by one with a higher move count.
   claim every method { only_advances(old @pointers, @pointers) }
+  // Only news of a delivery takes an instruction out of the outbox. The methods that handle such
+  // news have claims of their own.
+  claim every method except [hear_truck, hear_depot, send_shortcuts, take_shortcut] {
+    every id, _ in old @outbox { @outbox.has(id) }
+  }
 
 pub fn Depot.new(id: DepotId, roads: Frozen<Roads>) -> Depot { Depot { id, roads } }
 
+// Takes an instruction from a manager. This depot chases it until it hears that it was shown.
+pub fn Depot.submit(edit self, instruction: Instruction) -> List<Effect> {
+  claim @outbox.has(instruction.id)
+
+  @outbox[instruction.id] = Unconfirmed { instruction }
+  @start_chase(instruction.id)
+}
+
+pub fn Depot.confirmation_due(edit self, chase: ChaseId) -> List<Effect> {
+  is_latest = @outbox.get(chase.instruction)?.attempts == chase.attempt
+  if is_latest { @start_chase(chase.instruction) } else { [] }
+}
+
+// Forgets what's only in memory. The pointers, the outbox and the count of tickets are on disk.
+pub fn Depot.crash(edit self) -> List<Effect> {
+  losses = @held.values().map(held => @note(held.chase, :lost_in_crash))
+  @held.clear()
+  @arrivals.clear()
+  losses
+}
+
+pub fn Depot.restart(edit self) -> List<Effect> {
+  var effects = List<Effect>()
+  for id in @outbox.keys().sorted() { effects += @start_chase(id) }
+  effects
+}
+
 pub fn Depot.hear_truck(edit self, truck: TruckId, message: Uplink) -> List<Effect> {
+  // An instruction stays in the outbox unless this is its receipt.
+  claim every id, _ in old @outbox {
+    @outbox.has(id) or (message is :receipt(_, chase, _) and chase.instruction.id == id)
+  }
+
   match message {
     :hello(here) => {
       @pointers.learn(truck, here)
@@ -47,6 +97,11 @@ pub fn Depot.hear_truck(edit self, truck: TruckId, message: Uplink) -> List<Effe
 }
 
 pub fn Depot.hear_depot(edit self, from: DepotId, message: Crosslink) -> List<Effect> {
+  // An instruction stays in the outbox unless this is news of its delivery.
+  claim every id, _ in old @outbox {
+    @outbox.has(id) or (message is :shortcut(delivery) and delivery.chase.instruction == id)
+  }
+
   match message {
     :chase(ticket, chase) => @take_over(chase) + [@tell(from, :taken(ticket))]
     :taken(ticket) => {
@@ -82,6 +137,14 @@ pub fn Depot.answer_due(edit self, ticket: Ticket) -> List<Effect> {
       if can_widen { @search(ticket, chase, radius * 2) } else { [@note(chase, :gave_up)] }
     }
   }
+}
+
+fn Depot.start_chase(edit self, id: InstructionId) -> List<Effect> {
+  edit entry = @outbox.get(id) else panic("only an instruction in the outbox is chased")
+  entry.attempts += 1
+  chase = Chase { instruction: entry.instruction, attempt: entry.attempts, trail: Trail.new(@id) }
+  retry: Effect = :set_timer(retry_delay(chase.attempt), :confirmation_due(@id, chase.id()))
+  @take_over(chase) + [retry]
 }
 
 // The packet that takes a chase one step on, or none if this depot knows of no way forward.
@@ -145,6 +208,10 @@ fn Depot.take_shortcut(edit self, delivery: Delivery) -> List<Effect> {
   var effects = List<Effect>()
   if @pointers.learn(delivery.truck, delivery.caught_at) {
     effects.push(:note(delivery.chase, @id, :shortened(delivery.caught_at)))
+  }
+
+  if @outbox.swap_remove(delivery.chase.instruction) is not none {
+    effects.push(:note(delivery.chase, @id, :confirmed))
   }
 
   effects

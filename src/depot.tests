@@ -1,4 +1,4 @@
-import ./samples { chase_along, depots, events, packets, pointer, van }
+import ./samples { chase_along, depots, events, instruction, packets, pointer, van }
 
 // The depot under test is number 1, and chases come to it from number 0.
 const here = DepotId(1)
@@ -113,4 +113,33 @@ test "a query is answered only with news" {
   expect depot.hear_depot(sender, :query(senders_ticket, van, pointer(2, 2))) == []
   expect packets(depot.hear_depot(sender, :query(senders_ticket, van, each(none, pointer(1, 1)))))
     == [:across(here, sender, :lead(senders_ticket, van, pointer(2, 2)))]
+}
+
+fn attempt(number: Int) -> ChaseId { ChaseId { instruction: InstructionId(0), attempt: number } }
+
+test "a depot that has never heard of the truck begins with a search" {
+  var depot = new_depot()
+  expect events(depot.submit(instruction(0))) == [:no_pointer, :searched(1, depots([0, 2]))]
+}
+
+test "an instruction is chased again until any of its chases is confirmed" {
+  var depot = depot_knowing(pointer(2, 2))
+  expect depot.submit(instruction(0)).has(:set_timer(5m, :confirmation_due(here, attempt(1))))
+  expect depot.confirmation_due(attempt(1))
+    .has(:set_timer(10m, :confirmation_due(here, attempt(2))))
+
+  delivery = Delivery { chase: attempt(1), truck: van, caught_at: pointer(2, 2) }
+  expect events(depot.hear_depot(DepotId(2), :shortcut(delivery))) == [:confirmed]
+  expect depot.confirmation_due(attempt(2)) == []
+}
+
+test "a crash loses the chase, but not the pointer or the instruction" {
+  var depot = depot_knowing(pointer(2, 2))
+  _ = depot.submit(instruction(0))
+  expect events(depot.crash()) == [:lost_in_crash]
+  expect events(depot.restart()) == [:forwarded(pointer(2, 2))]
+
+  // Timers from before the crash do nothing.
+  expect depot.answer_due(first_ticket) == []
+  expect depot.confirmation_due(attempt(1)) == []
 }

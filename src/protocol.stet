@@ -34,7 +34,10 @@ pub type Packet =
   | down(from: DepotId, to: TruckId, Downlink)
   | across(from: DepotId, to: DepotId, Crosslink)
 
-pub type Timer = repeat_hello(TruckId, moves: Int) | answer_due(DepotId, Ticket)
+pub type Timer =
+  | repeat_hello(TruckId, moves: Int)
+  | answer_due(DepotId, Ticket)
+  | confirmation_due(DepotId, ChaseId)
 
 // Something that happened to a chase, for the report.
 pub type Event =
@@ -48,6 +51,8 @@ pub type Event =
   | shown(Trail)
   | copy_ignored
   | shortened(Pointer)
+  | confirmed
+  | lost_in_crash
 
 pub type Effect =
   | send(Packet)
