@@ -1,0 +1,145 @@
+// The map, journeys, instructions and faults of one run, and how they're read from text.
+import ./chase { Instruction }
+import ./ids { DepotId, InstructionId, TruckId }
+import ./network { Fault, Percent }
+import ./roads { Roads }
+import ./times
+
+pub type Action =
+  | move(TruckId, to: DepotId)
+  | tell(via: DepotId, Instruction)
+  | crash(DepotId)
+  | restart(DepotId)
+  | fault(Fault)
+
+pub data Step { at: Duration, action: Action }
+
+pub data Scenario {
+  depots: Names = Names {},
+  trucks: Names = Names {},
+  roads: Roads = Roads.new(),
+  starts: List<DepotId> = [],  // Each truck's first depot.
+  steps: List<Step> = [],      // In the file's order, which needn't be the order of their times.
+  instruction_count: Int = 0,
+}
+
+// Numbers names from 0, in the order that they first appear.
+pub type Names { pub readonly list: List<Text> = [], numbers: Map<Text, Int> = Map() }
+
+fn Names.add(edit self, name: Str) -> Int {
+  if @numbers.get(name) is some(number) { return number }
+  @numbers[name] = @list.size
+  @list.push(name)
+  @list.size - 1
+}
+
+pub fn Scenario.depot_name(self, depot: DepotId) -> Str { @depots.list[Int(depot)] }
+
+pub fn Scenario.truck_name(self, truck: TruckId) -> Str { @trucks.list[Int(truck)] }
+
+pub data Mistake { message: Text }
+
+fn mistake(message: Str) -> Mistake { Mistake { message } }
+
+pub fn parse(text: Str) -> Scenario {
+  var scenario = Scenario {}
+  for index, line in text.lines() {
+    if line.is_blank() or line.trim().starts_with("#") { continue }
+    scenario.add_line(line.trim()) catch e { fail mistake("line {index + 1}: {e.message}") }
+  }
+
+  scenario.check_connected()
+  scenario
+}
+
+fn Scenario.add_line(edit self, line: Str) {
+  (head, after_quote) = line.cut('"')
+  match (head.words().list(), after_quote) {
+    (["road", _, _, ..], none) => {
+      var stops = List<DepotId>()
+      for name in head.words().list()[1..] { stops.push(DepotId(@depots.add(name))) }
+      @roads.lay(stops)
+    }
+    (["road", ..], _) => fail mistake("expected: road DEPOT DEPOT...")
+    (["truck", name, "at", start], none) => {
+      if @trucks.numbers.has(name) { fail mistake("there's already a truck called {name}") }
+      @starts.push(@depot(start))
+      _ = @trucks.add(name)
+    }
+    (["truck", ..], _) => fail mistake("expected: truck TRUCK at DEPOT")
+    (words, _) => {
+      at = times.parse(words.first() else "")
+        else fail mistake("expected road, truck or a time such as 9:30")
+      action = @parse_action(words[1..], after_quote)
+      if action is :tell(_, _) { @instruction_count += 1 }
+      @steps.push(Step { at, action })
+    }
+  }
+}
+
+fn Scenario.parse_action(self, words: [Str], after_quote: Str?) -> Action {
+  match (words, after_quote) {
+    (["move", truck, "to", depot], none) => :move(@truck(truck), @depot(depot))
+    (["tell", truck, "via", depot], some(quoted)) => {
+      text = quoted.strip_suffix("\"") else fail mistake("the line has to end with a quote")
+      id = InstructionId(@instruction_count)
+      :tell(@depot(depot), Instruction { id, truck: @truck(truck), text })
+    }
+    (["crash", depot], none) => :crash(@depot(depot))
+    (["restart", depot], none) => :restart(@depot(depot))
+    (["cut", a, b], none) => :fault(:cut(@depot(a), @depot(b)))
+    (["mend", a, b], none) => :fault(:mend(@depot(a), @depot(b)))
+    (["lose", percent], none) => :fault(:loss(parse_percent(percent)))
+    (["duplicate", percent], none) => :fault(:duplicates(parse_percent(percent)))
+    (["delay", shortest, "to", longest], none) => :fault(parse_delay(shortest, longest))
+    else => fail mistake("after the time, expected: {usage(words.first() else "")}")
+  }
+}
+
+table usage(verb: Str) -> Str {
+  "move"      => "move TRUCK to DEPOT"
+  "tell"      => "tell TRUCK via DEPOT \"TEXT\""
+  "crash"     => "crash DEPOT"
+  "restart"   => "restart DEPOT"
+  "cut"       => "cut DEPOT DEPOT"
+  "mend"      => "mend DEPOT DEPOT"
+  "lose"      => "lose N%"
+  "duplicate" => "duplicate N%"
+  "delay"     => "delay Ns to Ns"
+  else        => "move, tell, crash, restart, cut, mend, lose, duplicate or delay"
+}
+
+fn parse_percent(word: Str) -> Percent {
+  if word.strip_suffix("%") is some(digits)
+      and digits.parse_digits(10) is some(number)
+      and Percent.of(number) is some(percent) {
+    return percent
+  }
+
+  fail mistake("expected 0% to 100%, but found {word}")
+}
+
+fn parse_delay(low: Str, high: Str) -> Fault {
+  match (times.parse_seconds(low), times.parse_seconds(high)) {
+    (some(shortest), some(longest)) if shortest <= longest => :delay(shortest, longest)
+    else => fail mistake("expected whole seconds, the shorter first, such as 1s to 30s")
+  }
+}
+
+fn Scenario.depot(self, name: Str) -> DepotId {
+  DepotId(@depots.numbers.get(name) else fail mistake("no road above has a depot called {name}"))
+}
+
+fn Scenario.truck(self, name: Str) -> TruckId {
+  TruckId(@trucks.numbers.get(name) else fail mistake("no truck above is called {name}"))
+}
+
+// A search spreads by road, so it could never find a truck on a map's other island.
+fn Scenario.check_connected(self) {
+  reached = Set.of(@roads.around(DepotId(0), @depots.list.size))
+  for number in 1..@depots.list.size {
+    if not reached.has(DepotId(number)) {
+      fail mistake("no roads lead from {@depots.list[0]} to {@depots.list[number]}")
+    }
+  }
+}

@@ -1,0 +1,75 @@
+import ./samples { depots, van }
+
+const every_form = """
+  # A comment, and then a blank line.
+
+  road York Leeds
+    road Leeds Hull
+  truck T7 at Leeds
+  2:00 move T7 to Hull
+  1:00:30 tell T7 via York "Use gate #2, marked "Goods""
+  3:00 crash Leeds
+  3:00 restart Leeds
+  3:00 cut York Hull
+  3:00 mend York Hull
+  3:00 lose 100%
+  3:00 duplicate 5%
+  3:00 delay 0s to 9s
+  """
+
+test "every form of line is read" {
+  scenario = parse(every_form)
+  (york, leeds, hull) = (DepotId(0), DepotId(1), DepotId(2))
+  expect scenario.depots.list == ["York", "Leeds", "Hull"]
+  expect scenario.roads.around(leeds, 1) == depots([0, 2])
+  expect scenario.truck_name(van) == "T7" and scenario.starts == [leeds]
+  expect scenario.steps[1].at == 1h + 30s
+  expect scenario.steps.map(step => step.action) == [
+    :move(van, hull),
+    :tell(york, Instruction {
+      id: InstructionId(0),
+      truck: van,
+      text: `Use gate #2, marked "Goods"`,
+    }),
+    :crash(leeds),
+    :restart(leeds),
+    :fault(:cut(york, hull)),
+    :fault(:mend(york, hull)),
+    :fault(:loss(100)),
+    :fault(:duplicates(5)),
+    :fault(:delay(0s, 9s)),
+  ]
+}
+
+test "a mistake is reported with its line" {
+  (line, message) = each(
+    ("road A", "expected: road DEPOT DEPOT..."),
+    ("truck U", "expected: truck TRUCK at DEPOT"),
+    ("truck T at B", "there's already a truck called T"),
+    ("noon crash A", "expected road, truck or a time such as 9:30"),
+    (`"hello"`, "expected road, truck or a time such as 9:30"),
+    ("1:00 crash C", "no road above has a depot called C"),
+    ("1:00 move U to A", "no truck above is called U"),
+    ("1:00 move T B", "after the time, expected: move TRUCK to DEPOT"),
+    (`1:00 tell T via A "Stop`, "the line has to end with a quote"),
+    ("1:00 lose 101%", "expected 0% to 100%, but found 101%"),
+    ("1:00 delay 5s to 1s", "expected whole seconds, the shorter first, such as 1s to 30s"),
+  )
+  expect complaint("road A B\ntruck T at A\n{line}") == "line 3: {message}"
+}
+
+test "a map in two pieces is refused" {
+  expect complaint("road A B\nroad C D") == "no roads lead from A to C"
+}
+
+test "damaged text is read or refused, with no panic" (position: u16, new_byte: u8?) {
+  var input = copy every_form.bytes
+  index = Int(position) % input.size
+  if new_byte is some(byte) { input[index] = byte } else { input.truncate(index) }
+  _ = complaint(input.utf8_lossy())
+}
+
+fn complaint(text: Str) -> Text? {
+  _ = parse(text) catch e { return e.message }
+  none
+}
