@@ -1,0 +1,138 @@
+// Tells what became of each instruction, chase by chase.
+import ./chase { Instruction, Trail }
+import ./ids { DepotId, InstructionId }
+import ./pointers { Pointer }
+import ./protocol { Event }
+import ./scenario { Scenario }
+import ./simulation { Entry, Simulation }
+import ./times
+
+const max_listed_depots = 8
+
+data Sent { at: Duration, via: DepotId, instruction: Instruction }
+
+pub fn write<E>(scenario: Scenario, simulation: Simulation, print: fn(Str) fails E) {
+  histories = simulation.log.group_by(entry => entry.chase.instruction)
+  all_sent = sent_by(scenario, simulation.now)
+  var waiting = List<Sent>()
+  for sent in all_sent {
+    print(
+      "{title(scenario, sent.instruction)}, sent via {scenario.depot_name(sent.via)} at {times.format(sent.at)}"
+    )
+    history = histories.get(sent.instruction.id) else []
+    for line in chase_lines(scenario, sent.instruction, history) { print(line) }
+    print("")
+    if not history.any(entry => entry.event is :shown(_)) { waiting.push(sent) }
+  }
+
+  if not waiting.is_empty() {
+    print("Still waiting:")
+    for sent in waiting {
+      print("  {title(scenario, sent.instruction)}: {whereabouts(scenario, simulation, sent)}")
+    }
+
+    print("")
+  }
+
+  traffic = simulation.network.traffic
+  print(
+    "At {times.format(simulation.now)}: {all_sent.size} sent, {all_sent.size - waiting.size} shown, {waiting.size} still waiting."
+  )
+  print(
+    "Packets: {traffic.sent} sent, {traffic.lost} lost by the network, {traffic.duplicated} duplicated."
+  )
+}
+
+fn sent_by(scenario: Scenario, end: Duration) -> List<Sent> {
+  scenario.steps.filter_map(step => {
+    :tell(via, instruction) = step.action else return none
+    if step.at <= end { Sent { at: step.at, via, instruction } } else { none }
+  })
+}
+
+fn title(scenario: Scenario, instruction: Instruction) -> Text {
+  "#{Int(instruction.id) + 1} \"{instruction.text}\" for {scenario.truck_name(instruction.truck)}"
+}
+
+fn chase_lines(scenario: Scenario, instruction: Instruction, history: [Entry]) -> List<Text> {
+  if history.is_empty() { return ["  No chase has begun."] }
+
+  truck = scenario.truck_name(instruction.truck)
+  var lines = List<Text>(), previous_course = List<(DepotId, Event)>()
+  for attempt, entries in history.group_by(entry => entry.chase.attempt) {
+    course = entries.map(entry => (entry.depot, entry.event))
+    if course == previous_course {
+      lines.push("  Chase {attempt} went the same way, from {times.format(entries[0].at)}")
+      continue
+    }
+
+    lines.push("  Chase {attempt}")
+    for entry in entries {
+      lines.push("    {times.format(entry.at)}  {describe(scenario, truck, entry)}")
+    }
+
+    previous_course = course
+  }
+
+  lines
+}
+
+fn describe(scenario: Scenario, truck: Str, entry: Entry) -> Text {
+  depot = scenario.depot_name(entry.depot)
+  match entry.event {
+    :forwarded(pointer) => "{depot} forwards it to {place(scenario, pointer)}"
+    :offered => "{depot} offers it to {truck}"
+    :no_pointer => "{depot} has no pointer to follow"
+    :no_answer(tried) if tried.depot == entry.depot => "{depot} gets no answer from {truck}"
+    :no_answer(tried) => "{depot} gets no answer from {scenario.depot_name(tried.depot)}"
+    :searched(radius, asked) =>
+      "{depot} searches within {radius.with_noun("road")}: {roll_call(scenario, asked)}"
+    :got_lead(from, pointer) =>
+      "{scenario.depot_name(from)} tells {depot} that {truck} went to {place(scenario, pointer)}"
+    :gave_up => "{depot} hears of nothing newer, and gives up"
+    :shown(trail) => "{truck} SHOWS it. Trail: {route(scenario, trail)}"
+    :copy_ignored => "{truck} ignores a copy at {depot}"
+    :shortened(pointer) => "{depot} takes a shortcut to {place(scenario, pointer)}"
+    :confirmed => "{depot} hears that it was delivered"
+    :lost_in_crash => "{depot} crashes, and loses its copy"
+  }
+}
+
+// Where an instruction that hasn't been shown is being kept, and where its truck really is.
+fn whereabouts(scenario: Scenario, simulation: Simulation, sent: Sent) -> Text {
+  site = simulation.site(sent.via)
+  keeper = if site.depot.outbox.has(sent.instruction.id) {
+    "kept at"
+  } else if site.unsubmitted.has(sent.instruction) {
+    "not yet handed to"
+  } else {
+    panic("an instruction is kept until it has been shown")
+  }
+
+  truck = sent.instruction.truck
+  here = depot_status(scenario, simulation, sent.via)
+  there = depot_status(scenario, simulation, simulation.truck(truck).position.depot)
+  "{keeper} {here}, and {scenario.truck_name(truck)} is at {there}"
+}
+
+fn depot_status(scenario: Scenario, simulation: Simulation, depot: DepotId) -> Text {
+  scenario.depot_name(depot) + if simulation.site(depot).is_up { "" } else { " (down)" }
+}
+
+fn place(scenario: Scenario, pointer: Pointer) -> Text {
+  "{scenario.depot_name(pointer.depot)} (move {pointer.moves})"
+}
+
+fn route(scenario: Scenario, trail: Trail) -> Text {
+  scenario.depot_name(trail.origin) + trail.hops.map(hop => " > {place(scenario, hop)}").join("")
+}
+
+fn roll_call(scenario: Scenario, depots: [DepotId]) -> Text {
+  if depots.is_empty() { return "there's no other depot" }
+  names = depots.first_items(max_listed_depots).map(depot => scenario.depot_name(depot)).join(", ")
+  if depots.size > max_listed_depots {
+    "{names} and {depots.size - max_listed_depots} more"
+  } else {
+    names
+  }
+}
