@@ -2,8 +2,8 @@
   Chase 1
     09:00:00  Hull forwards it to York (move 1)
     09:00:01  York forwards it to Leeds (move 2)
-    09:00:11  York forwards it to Leeds (move 2)
-    09:00:21  York forwards it to Leeds (move 2)
+    09:00:11  York tries again
+    09:00:21  York tries again
     09:00:31  York gets no answer from Leeds
     09:00:31  York searches within 1 road: Leeds, Hull
     09:00:41  York searches within 2 roads: Leeds, Hull, Sheffield

@@ -170,11 +170,13 @@ fn Depot.pass_on(edit self, ticket: Ticket, chase: Chase, tries: Int) -> List<Ef
   (some(pointer), some(packet)) = (@pointer_for(chase), @next_step(ticket, chase))
     else return [@note(chase, :no_pointer)] + @search(ticket, chase, 1)
 
-  [
-    @note(chase, if packet is :down(_, _, _) { :offered } else { :forwarded(pointer) }),
-    :send(packet),
-    @hold(ticket, chase, :passing(tries)),
-  ]
+  event: Event = match packet {
+    _ if tries > 1 => :tried_again
+    :down(_, _, _) => :offered
+    else => :forwarded(pointer)
+  }
+
+  [@note(chase, event), :send(packet), @hold(ticket, chase, :passing(tries))]
 }
 
 // The nearer depots are asked again in each round, in case a packet was lost.

@@ -54,9 +54,10 @@ test "a depot that missed the truck's return doesn't send the chase along its ol
 
 test "a silent depot gets three tries, and then a search begins" {
   var depot = depot_knowing(pointer(2, 2))
-  _ = depot.be_chased(1)
+  first_try = packets(depot.be_chased(1))[0]
   for _ in 0..2 {
-    expect events(depot.answer_due(first_ticket)) == [:forwarded(pointer(2, 2))]
+    effects = depot.answer_due(first_ticket)
+    expect packets(effects) == [first_try] and events(effects) == [:tried_again]
   }
 
   expect events(depot.answer_due(first_ticket))

@@ -28,8 +28,8 @@ const stranded_report = """
   #1 "Stop" for T, sent via A at 03:00:00
     Chase 1
       03:00:00  A forwards it to B (move 1)
-      03:00:10  A forwards it to B (move 1)
-      03:00:20  A forwards it to B (move 1)
+      03:00:10  A tries again
+      03:00:20  A tries again
       03:00:30  A gets no answer from B
       03:00:30  A searches within 1 road: B
       03:00:40  A hears of nothing newer, and gives up

@@ -43,6 +43,7 @@ pub type Timer =
 pub type Event =
   | forwarded(Pointer)
   | offered
+  | tried_again
   | no_pointer
   | no_answer(tried: Pointer)
   | searched(radius: Int, asked: List<DepotId>)

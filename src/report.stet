@@ -82,6 +82,7 @@ fn describe(scenario: Scenario, truck: Str, entry: Entry) -> Text {
   match entry.event {
     :forwarded(pointer) => "{depot} forwards it to {place(scenario, pointer)}"
     :offered => "{depot} offers it to {truck}"
+    :tried_again => "{depot} tries again"
     :no_pointer => "{depot} has no pointer to follow"
     :no_answer(tried) if tried.depot == entry.depot => "{depot} gets no answer from {truck}"
     :no_answer(tried) => "{depot} gets no answer from {scenario.depot_name(tried.depot)}"
