@@ -1,0 +1,151 @@
+// Checks the rules in NOTES.md on whole runs, with random maps, journeys and faults. Trucks move
+// as often as every minute here, so that they often move in the middle of a chase.
+import random { Rng }
+import ./chase { Instruction }
+import ./ids { DepotId, TruckId }
+import ./pointers { Pointer }
+import ./report
+import ./scenario { Scenario }
+import ./simulation { Simulation }
+import ./times
+
+const truck_count = 2
+const storm_seconds = 900
+
+// The storm is over by 0:15, but leaves its faults in place.
+fn storm(edit rng: Rng, depot_count: Int) -> Text {
+  var text = ""
+  for depot in 1..depot_count { text += "road D{rng.below(depot)} D{depot}\n" }
+  for truck in 0..truck_count { text += "truck T{truck} at D{rng.below(depot_count)}\n" }
+  for _ in 0..rng.between(5, 80) {
+    (a, b, truck) = (rng.below(depot_count), rng.below(depot_count), rng.below(truck_count))
+    action = match rng.below(16) {
+      0..=4 => "move T{truck} to D{a}"
+      5..=7 => "tell T{truck} via D{a} \"Stop\""
+      8 => "crash D{a}"
+      9..=10 => "restart D{a}"
+      11 => "cut D{a} D{b}"
+      12 => "mend D{a} D{b}"
+      13 => "lose {rng.below(70)}%"
+      14 => "duplicate {rng.below(101)}%"
+      else => "delay 0s to {rng.below(45)}s"
+    }
+
+    text += "{times.format(1s * rng.below(storm_seconds))} {action}\n"
+  }
+
+  text
+}
+
+fn network_repairs(depot_count: Int) -> Text {
+  var text = "1:00 lose 0%\n1:00 duplicate 0%\n1:00 delay 1s to 1s\n"
+  for a in 0..depot_count {
+    for b in 0..a { text += "1:00 mend D{a} D{b}\n" }
+  }
+
+  text
+}
+
+// Where the truck was after each of its moves up to a time, going by the scenario alone.
+fn journey(plan: Scenario, truck: TruckId, until: Duration) -> List<DepotId> {
+  var stops: List<DepotId> = [plan.starts[Int(truck)]]
+  for step in plan.steps.sorted_by(step => step.at) {
+    if step.at <= until and step.action is :move(mover, to) and mover == truck { stops.push(to) }
+  }
+
+  stops
+}
+
+fn instructions(plan: Scenario, until: Duration) -> List<(DepotId, Instruction)> {
+  plan.steps.filter_map(step => {
+    if step.at <= until and step.action is :tell(via, instruction) {
+      (via, instruction)
+    } else {
+      none
+    }
+  })
+}
+
+fn check_pointers(plan: Scenario, before: [Map<TruckId, Pointer>], run: Simulation) {
+  journeys = run.trucks.map(truck => journey(plan, truck.id, run.now))
+  for at, site in run.sites {
+    for truck, was in before[at] {
+      expect site.depot.pointers.get(truck) is some(now) and (now == was or now.moves > was.moves)
+    }
+
+    for truck, pointer in site.depot.pointers.by_truck {
+      expect journeys[Int(truck)].get(pointer.moves) == pointer.depot
+    }
+  }
+}
+
+fn check_nothing_vanished(plan: Scenario, run: Simulation) {
+  for (via, instruction) in instructions(plan, run.now) {
+    expect run.truck(instruction.truck).screen.has(instruction)
+      or run.site(via).depot.outbox.has(instruction.id)
+      or run.site(via).unsubmitted.has(instruction)
+  }
+}
+
+fn check_showings(plan: Scenario, run: Simulation, via: DepotId, instruction: Instruction) {
+  var showings = 0
+  for entry in run.log {
+    if entry.chase.instruction != instruction.id { continue }
+    :shown(trail) = entry.event else continue
+    showings += 1
+    stops = journey(plan, instruction.truck, entry.at)
+    expect trail.origin == via and stops.last() == trail.end()
+    for at, hop in trail.hops {
+      expect stops.get(hop.moves) == hop.depot
+      expect at == 0 or trail.hops[at - 1].moves < hop.moves
+    }
+  }
+
+  expect showings <= 1
+  expect showings == run.trucks.sum(truck => truck.screen.count(shown => shown == instruction))
+}
+
+test "in a storm, pointers are true and only advance, and nothing vanishes" (seed: u64) {
+  var rng = random.new(seed)
+  depot_count = rng.between(2, 9)
+  plan = scenario.parse(storm(edit rng, depot_count))
+  var run = Simulation.new(plan, seed)
+  for second in 0..=storm_seconds by 3 {
+    before = run.sites.map(site => copy site.depot.pointers.by_truck)
+    run.run_until(1s * second)
+    check_pointers(plan, before, run)
+    check_nothing_vanished(plan, run)
+  }
+
+  var lines = List<Text>()
+  report.write(plan, run, line => lines.push(line))
+  for (via, instruction) in instructions(plan, run.now) {
+    check_showings(plan, run, via, instruction)
+    is_listed_as_waiting = lines.any(line => line.starts_with("  #{Int(instruction.id) + 1} "))
+    expect is_listed_as_waiting != run.truck(instruction.truck).screen.has(instruction)
+  }
+}
+
+test "after a storm, an instruction gets through if its own depot and its truck's are up" (
+  seed: u64,
+  restarts_all: Bool,
+) {
+  var rng = random.new(seed)
+  depot_count = rng.between(2, 9)
+  var text = storm(edit rng, depot_count) + network_repairs(depot_count)
+  if restarts_all {
+    for depot in 0..depot_count { text += "1:00 restart D{depot}\n" }
+  }
+
+  plan = scenario.parse(text)
+  var run = Simulation.new(plan, seed)
+  run.run_until(3h)
+  for (via, instruction) in instructions(plan, run.now) {
+    check_showings(plan, run, via, instruction)
+    truck = run.truck(instruction.truck)
+    if restarts_all or (run.site(via).is_up and run.site(truck.position.depot).is_up) {
+      expect truck.screen.has(instruction)
+      expect not run.site(via).depot.outbox.has(instruction.id)
+    }
+  }
+}
