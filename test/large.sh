@@ -1,0 +1,26 @@
+#!/bin/sh
+# Runs a week of a large fleet through the built program: 400 depots on a grid, 500 trucks that move
+# every three hours and 10,000 instructions, with a depot crashing every hour and a bad network.
+set -eu
+
+awk 'function any(n) { return int(rand() * n) }
+BEGIN {
+  srand(1)
+  for (a = 0; a < 20; a++) {
+    row = column = "road"
+    for (b = 0; b < 20; b++) { row = row " D" (a * 20 + b); column = column " D" (b * 20 + a) }
+    print row; print column
+  }
+  for (t = 0; t < 500; t++) {
+    print "truck T" t " at D" any(400)
+    for (h = 0; h < 168; h += 3) printf "%d:%02d move T%d to D%d\n", h, any(60), t, any(400)
+  }
+  for (i = 0; i < 10000; i++)
+    printf "%d:%02d tell T%d via D%d \"Load %d\"\n", any(168), any(60), any(500), any(400), i
+  for (h = 0; h < 160; h++) { d = any(400); print h ":00 crash D" d; print h + 8 ":00 restart D" d }
+  print "0:00 lose 10%\n0:00 duplicate 10%\n0:00 delay 1s to 6s\n168:00 lose 0%"
+}' > week
+
+"$PROGRAM" week > out
+grep -qF '10000 sent, 10000 shown, 0 still waiting.' out
+[ "$(grep -c ' SHOWS ' out)" = 10000 ]
