@@ -17,3 +17,25 @@
 4. No instruction vanishes: it's shown, or it's reported as still waiting.
 5. A pointer never lies: the truck really was at that depot after that move.
 6. Once the faults stop, every instruction gets through.
+
+## Other rules that a user would notice
+- A move takes no time. The truck says goodbye to its old depot once, which may be lost, and hello
+  to its new one every minute until it's answered.
+- A move to the depot that the truck is already at counts as a move.
+- Loss, duplication and delay apply between a truck and its depot too.
+- A depot tries a pointer three times, 10 seconds apart, before it searches. Each round of a search
+  takes 10 seconds, and the chase then follows the newest pointer that has come in.
+- A chase ends once a search has asked every depot in vain. The instruction's first depot begins a
+  new one after 5, 10, 20 and 40 minutes, then every hour and whenever it restarts, until it hears
+  of a delivery.
+- Nothing is relayed around a cut. A depot that knows where the truck is, but is cut off from there,
+  waits for the link to be mended or the truck to move.
+- An instruction that's sent via a depot that's down is handed in when that depot restarts.
+- Each `tell` line is its own instruction, even if its text is the same as another's. They're
+  numbered and reported in the file's order, and those after `--until` are left out.
+- An instruction stops counting as waiting when it's shown, even if its first depot hasn't heard.
+- Steps at the same time happen in the file's order, before any packet that's due then.
+- Crashing a depot that's down, restarting one that's up or cutting one from itself does nothing.
+- A chase with just the same events as the one before it is reported in one line. A search names the
+  nearest eight depots that it asked, and counts the rest.
+- A time or a delay can have at most 1,000,000 hours, which keeps the clock's arithmetic exact.
