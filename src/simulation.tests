@@ -98,3 +98,75 @@ test "a delivery is confirmed even if every answer comes after its depot has giv
   expect simulation.shown_trails().size == 1
   expect simulation.site(DepotId(0)).depot.outbox.is_empty()
 }
+
+// When each chase began, in a run with one instruction.
+fn Simulation.chase_starts(self) -> List<Duration> {
+  @log.group_by(entry => entry.chase.attempt).values().map(entries => entries[0].at)
+}
+
+// Leaves the truck at a depot that's down, so that no chase can succeed.
+const stranding = "1:00 move T to B\n2:00 crash B"
+
+test "a new chase begins after 5, 10, 20 and 40 minutes, and then every hour" {
+  expect run([stranding, tell_at_five]).chase_starts()
+    == [0, 5, 15, 35, 75, 135, 195, 255, 315, 375].map(minutes => 5h + 1m * minutes)
+}
+
+test "a depot that's down begins no chase until it restarts" {
+  simulation = run([stranding, tell_at_five, "5:01 crash A", "11:45 restart A"])
+  expect simulation.chase_starts() == [5h, 11h + 45m, 11h + 55m]
+}
+
+test "restarting a depot that's up, crashing one that's down or a cut from itself does nothing" {
+  idle_step = each("5:00:15 restart A", "5:02 restart A", "5:00:15 crash B", "4:00 cut A A")
+  steps = [stranding, tell_at_five, "7:00 restart B"]
+  (plain, with_step) = (run(steps), run([steps.join("\n"), idle_step]))
+  expect with_step.log == plain.log and with_step.network.traffic == plain.network.traffic
+}
+
+test "a truck says hello every minute until it's answered" {
+  // Hellos at 0:00, 0:01 and so on to 0:31, and one welcome.
+  expect run(["0:00 crash A", "0:30:30 restart A"]).network.traffic.sent == 33
+
+  // One hello and its welcome at A, a goodbye, hellos from 1:00 to 1:10, and one more welcome.
+  expect run(["0:00 crash B", "1:00 move T to B", "1:10 restart B"]).network.traffic.sent == 15
+}
+
+test "a search waits 10 seconds for each try and each round" {
+  simulation = run(["1:00 move T to B", "2:00 move T to E", "3:00 crash B", tell_at_five])
+  steps = simulation.log.filter(entry => entry.event is :tried_again | :searched(_, _))
+  expect steps.map(entry => entry.at - 5h) == [10s, 20s, 30s, 40s, 50s]
+}
+
+test "one delivery shortens the whole of a long trail" {
+  last = each(9, 10, 300)
+  names = List.filled_by(last + 1, n => "D{n}")
+  var text = "road {names.join(" ")}\ntruck T at D0\n400:00 tell T via D0 \"Stop\"\n"
+  for n in 1..=last { text += "{n}:00 move T to D{n}\n" }
+  var simulation = Simulation.new(scenario.parse(text), 1)
+  simulation.run_until(402h)
+
+  expect simulation.shown_trails() == [List.filled_by(last, n => pointer(n + 1, n + 1))]
+  expect simulation.sites.all(site => site.depot.pointers.get(van) == pointer(last, last))
+
+  // On the longest trail a second chase has begun by then, so see which one brought the news.
+  expect simulation.log.any(entry => entry.event is :confirmed and entry.chase.attempt == 1)
+}
+
+test "a truck doesn't hear an offer from a depot that it has left" {
+  simulation = run(["4:00 delay 5s to 5s", tell_at_five, "5:00:01 move T to B"])
+  expect simulation.shown_trails() == [[pointer(1, 1)]]
+}
+
+test "steps at the same time happen in the file's order, and before a packet that's due then" {
+  moved = run(["1:00 move T to B", "1:00 move T to C", "1:00 move T to D"])
+  expect moved.truck(van).position == pointer(3, 3)
+
+  // The chase is due at B at 5:00:01.
+  crashed = run(["1:00 move T to B", tell_at_five, "5:00:01 crash B"])
+  expect crashed.log.all(entry => entry.depot == DepotId(0))
+}
+
+test "a move to the truck's own depot counts" {
+  expect run(["1:00 move T to A"]).site(DepotId(0)).depot.pointers.get(van) == pointer(0, 1)
+}
