@@ -5,19 +5,24 @@ import ./chase { Instruction }
 import ./ids { DepotId, TruckId }
 import ./pointers { Pointer }
 import ./report
-import ./scenario { Scenario }
-import ./simulation { Simulation }
+import ./scenario { Action, Scenario, Step }
+import ./simulation { Entry, Simulation }
 import ./times
 
 const truck_count = 2
 const storm_seconds = 900
+
+// On a small map the faults often overlap, and on a large one the trails and searches are long.
+fn draw_depot_count(edit rng: Rng, is_large: Bool) -> Int {
+  if is_large { rng.between(10, 40) } else { rng.between(2, 9) }
+}
 
 // The storm is over by 0:15, but leaves its faults in place.
 fn storm(edit rng: Rng, depot_count: Int) -> Text {
   var text = ""
   for depot in 1..depot_count { text += "road D{rng.below(depot)} D{depot}\n" }
   for truck in 0..truck_count { text += "truck T{truck} at D{rng.below(depot_count)}\n" }
-  for _ in 0..rng.between(5, 80) {
+  for _ in 0..rng.between(5, max(80, 6 * depot_count)) {
     (a, b, truck) = (rng.below(depot_count), rng.below(depot_count), rng.below(truck_count))
     action = match rng.below(16) {
       0..=4 => "move T{truck} to D{a}"
@@ -105,9 +110,65 @@ fn check_showings(plan: Scenario, run: Simulation, via: DepotId, instruction: In
   expect showings == run.trucks.sum(truck => truck.screen.count(shown => shown == instruction))
 }
 
-test "in a storm, pointers are true and only advance, and nothing vanishes" (seed: u64) {
+// Covers every chase, however it ended. One can fork when an answer is lost, so each hop has to go
+// on from some earlier one, and not from the latest.
+fn check_hops(plan: Scenario, via: DepotId, instruction: Instruction, chase: [Entry]) {
+  var hops = List<Pointer>()
+  for entry in chase {
+    :forwarded(next) = entry.event else continue
+    expect entry.depot == via
+      or hops.any(hop => hop.depot == entry.depot and hop.moves < next.moves)
+    expect journey(plan, instruction.truck, entry.at).get(next.moves) == next.depot
+    hops.push(next)
+  }
+}
+
+// Whether a depot was down just before this time, going by the scenario alone.
+fn was_down(plan: Scenario, depot: DepotId, at: Duration) -> Bool {
+  switches = plan.steps.filter(step => step.at < at and is_switch(step.action, depot))
+  switches.sorted_by(step => step.at).last()?.action == :crash(depot)
+}
+
+fn is_switch(action: Action, depot: DepotId) -> Bool {
+  action == :crash(depot) or action == :restart(depot)
+}
+
+fn has_step(plan: Scenario, at: Duration, action: Action) -> Bool {
+  plan.steps.has(Step { at, action })
+}
+
+// A chase after the first begins when the last one's wait is over, or when its depot comes back.
+fn check_retry(plan: Scenario, via: DepotId, previous: Entry, first: Entry) {
+  wait = [5m, 10m, 20m, 40m].get(previous.chase.attempt - 1) else 1h
+  came_back = has_step(plan, first.at, :restart(via))
+    and (was_down(plan, via, first.at) or has_step(plan, first.at, :crash(via)))
+  expect first.chase.attempt == previous.chase.attempt + 1
+  expect came_back or first.at == previous.at + wait
+}
+
+fn check_chases(plan: Scenario, run: Simulation, via: DepotId, instruction: Instruction) {
+  history = run.log.filter(entry => entry.chase.instruction == instruction.id)
+  chases = history.group_by(entry => entry.chase.attempt).values()
+  for at, chase in chases {
+    check_hops(plan, via, instruction, chase)
+    if at > 0 { check_retry(plan, via, chases[at - 1][0], chase[0]) }
+  }
+}
+
+fn check_silence_while_down(plan: Scenario, run: Simulation) {
+  for Entry { at, depot, event, .. } in run.log {
+    // These are the truck's doing, and an offer may still be in the air when its depot crashes.
+    if event is :shown(_) | :copy_ignored { continue }
+    expect not was_down(plan, depot, at) or has_step(plan, at, :restart(depot))
+  }
+}
+
+test "in a storm, pointers are true and only advance, and nothing vanishes" (
+  seed: u64,
+  is_large: Bool,
+) {
   var rng = random.new(seed)
-  depot_count = rng.between(2, 9)
+  depot_count = draw_depot_count(edit rng, is_large)
   plan = scenario.parse(storm(edit rng, depot_count))
   var run = Simulation.new(plan, seed)
   for second in 0..=storm_seconds by 3 {
@@ -121,6 +182,7 @@ test "in a storm, pointers are true and only advance, and nothing vanishes" (see
   report.write(plan, run, line => lines.push(line))
   for (via, instruction) in instructions(plan, run.now) {
     check_showings(plan, run, via, instruction)
+    check_chases(plan, run, via, instruction)
     is_listed_as_waiting = lines.any(line => line.starts_with("  #{Int(instruction.id) + 1} "))
     expect is_listed_as_waiting != run.truck(instruction.truck).screen.has(instruction)
   }
@@ -128,10 +190,11 @@ test "in a storm, pointers are true and only advance, and nothing vanishes" (see
 
 test "after a storm, an instruction gets through if its own depot and its truck's are up" (
   seed: u64,
+  is_large: Bool,
   restarts_all: Bool,
 ) {
   var rng = random.new(seed)
-  depot_count = rng.between(2, 9)
+  depot_count = draw_depot_count(edit rng, is_large)
   var text = storm(edit rng, depot_count) + network_repairs(depot_count)
   if restarts_all {
     for depot in 0..depot_count { text += "1:00 restart D{depot}\n" }
@@ -140,8 +203,10 @@ test "after a storm, an instruction gets through if its own depot and its truck'
   plan = scenario.parse(text)
   var run = Simulation.new(plan, seed)
   run.run_until(3h)
+  check_silence_while_down(plan, run)
   for (via, instruction) in instructions(plan, run.now) {
     check_showings(plan, run, via, instruction)
+    check_chases(plan, run, via, instruction)
     truck = run.truck(instruction.truck)
     if restarts_all or (run.site(via).is_up and run.site(truck.position.depot).is_up) {
       expect truck.screen.has(instruction)
