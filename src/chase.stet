@@ -38,8 +38,14 @@ pub fn Trail.following(self, pointer: Pointer) -> Trail? {
   Trail { origin: @origin, hops: @hops + [pointer] }
 }
 
+pub spec fn Trail.passes(self, depot: DepotId) -> Bool {
+  depot == @origin or any hop in @hops { hop.depot == depot }
+}
+
 // Each depot on the trail once, from its end back to its origin.
 pub fn Trail.way_back(self) -> List<DepotId> {
+  claim every depot: DepotId { result.has(depot) == @passes(depot) }
+
   var depots = Set<DepotId>()
   for hop in reverse @hops { depots.add(hop.depot) }
   depots.add(@origin)

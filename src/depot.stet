@@ -1,4 +1,6 @@
 // The rules that a depot follows.
+part depot_terms
+
 import ./chase { Chase, ChaseId, Instruction, Trail }
 import ./ids { DepotId, InstructionId, TruckId }
 import ./pointers { Pointer, Pointers, only_advances }
@@ -43,24 +45,41 @@ pub type Depot {
   claim every method except [hear_truck, hear_depot, send_shortcuts, take_shortcut] {
     every id, _ in old @outbox { @outbox.has(id) }
   }
+  // A retry can't start a chase's trail again. The methods left out take on new chases.
+  claim every pub method except [hear_depot, submit, confirmation_due, restart] {
+    every ticket, held in @held { (old @held).get(ticket)?.chase == held.chase }
+  }
+  // A chase counts as a repeat only once it has really arrived.
+  claim every pub method except [hear_depot] {
+    every arrival in @arrivals { (old @arrivals).has(arrival) }
+  }
 
 pub fn Depot.new(id: DepotId, roads: Frozen<Roads>) -> Depot { Depot { id, roads } }
 
 // Takes an instruction from a manager. This depot chases it until it hears that it was shown.
 pub fn Depot.submit(edit self, instruction: Instruction) -> List<Effect> {
-  claim @outbox.has(instruction.id)
+  claim @outbox.get(instruction.id)?.instruction == instruction
+  claim @begins_chase(instruction.id, result) and @sends_only_first_steps(result)
 
   @outbox[instruction.id] = Unconfirmed { instruction }
   @start_chase(instruction.id)
 }
 
 pub fn Depot.confirmation_due(edit self, chase: ChaseId) -> List<Effect> {
+  claim if (old @outbox).get(chase.instruction)?.attempts == chase.attempt {
+    @begins_chase(chase.instruction, result) and @sends_only_first_steps(result)
+  } else {
+    result == []
+  }
+
   is_latest = @outbox.get(chase.instruction)?.attempts == chase.attempt
   if is_latest { @start_chase(chase.instruction) } else { [] }
 }
 
 // Forgets what's only in memory. The pointers, the outbox and the count of tickets are on disk.
 pub fn Depot.crash(edit self) -> List<Effect> {
+  claim sends_no_chase(result)
+
   losses = @held.values().map(held => @note(held.chase, :lost_in_crash))
   @held.clear()
   @arrivals.clear()
@@ -68,8 +87,19 @@ pub fn Depot.crash(edit self) -> List<Effect> {
 }
 
 pub fn Depot.restart(edit self) -> List<Effect> {
+  claim every id, _ in @outbox { @begins_chase(id, result) }
+  claim @sends_only_first_steps(result)
+
   var effects = List<Effect>()
-  for id in @outbox.keys().sorted() { effects += @start_chase(id) }
+  ids = @outbox.keys().sorted()
+  for done, id in ids {
+    invariant every earlier in 0..done { @begins_chase(ids[earlier], effects) }
+    invariant @sends_only_first_steps(effects)
+    invariant every kept: InstructionId { @outbox.has(kept) == (old @outbox).has(kept) }
+
+    effects += @start_chase(id)
+  }
+
   effects
 }
 
@@ -77,6 +107,21 @@ pub fn Depot.hear_truck(edit self, truck: TruckId, message: Uplink) -> List<Effe
   // An instruction stays in the outbox unless this is its receipt.
   claim every id, _ in old @outbox {
     @outbox.has(id) or (message is :receipt(_, chase, _) and chase.instruction.id == id)
+  }
+
+  claim sends_no_chase(result)
+
+  // A delivery sends a shortcut to every other depot on the trail, however long that is.
+  claim if message is :receipt(_, chase, here) {
+    every depot: DepotId {
+      if depot != @id and chase.trail.passes(depot) {
+        result.has(:send(:across(@id, depot, :shortcut(Delivery {
+          chase: chase.id(),
+          truck: chase.instruction.truck,
+          caught_at: here,
+        }))))
+      }
+    }
   }
 
   match message {
@@ -102,6 +147,26 @@ pub fn Depot.hear_depot(edit self, from: DepotId, message: Crosslink) -> List<Ef
     @outbox.has(id) or (message is :shortcut(delivery) and delivery.chase.instruction == id)
   }
 
+  // A chase that arrives goes on with the trail that it came with, unless it's a repeat.
+  claim if message is :chase(_, chase) {
+    @sends_only(chase, result)
+  } else {
+    sends_no_chase(result)
+  }
+
+  claim if message is :chase(_, chase) and not (old self).is_repeat(chase) {
+    @advances(chase, result)
+  }
+
+  claim every (id, followed) in @arrivals {
+    (old @arrivals).has((id, followed))
+      or (message is :chase(_, chase) and id == chase.id() and chase.trail.hops.last() == followed)
+  }
+
+  claim every ticket, held in @held {
+    (old @held).get(ticket) == held or (message is :chase(_, chase) and held.chase == chase)
+  }
+
   match message {
     :chase(ticket, chase) => @take_over(chase) + [@tell(from, :taken(ticket))]
     :taken(ticket) => {
@@ -123,6 +188,14 @@ pub fn Depot.hear_depot(edit self, from: DepotId, message: Crosslink) -> List<Ef
 }
 
 pub fn Depot.answer_due(edit self, ticket: Ticket) -> List<Effect> {
+  // A chase that's sent again keeps its trail too, and a newer pointer is followed.
+  claim if (old @held).get(ticket) is some(held) {
+    @sends_only(held.chase, result)
+      and if @pointer_for(held.chase) != held.tried { @advances(held.chase, result) }
+  } else {
+    result == []
+  }
+
   Held { chase, tried, stage } = @held.swap_remove(ticket) else return []
   if @pointer_for(chase) != tried { return @pass_on(ticket, chase, 1) }
 
@@ -140,6 +213,14 @@ pub fn Depot.answer_due(edit self, ticket: Ticket) -> List<Effect> {
 }
 
 fn Depot.start_chase(edit self, id: InstructionId) -> List<Effect> {
+  claim @begins_chase(id, result) and @sends_only_first_steps(result)
+  claim @id == old @id
+    and identical(@pointers, old @pointers)
+    and identical(@arrivals, old @arrivals)
+  claim every other: InstructionId {
+    other == id or @outbox.get(other) == (old @outbox).get(other)
+  }
+
   edit entry = @outbox.get(id) else panic("only an instruction in the outbox is chased")
   entry.attempts += 1
   chase = Chase { instruction: entry.instruction, attempt: entry.attempts, trail: Trail.new(@id) }
@@ -149,6 +230,8 @@ fn Depot.start_chase(edit self, id: InstructionId) -> List<Effect> {
 
 // The packet that takes a chase one step on, or none if this depot knows of no way forward.
 fn Depot.next_step(self, ticket: Ticket, chase: Chase) -> Packet? {
+  claim (result is not none) == @knows_way(chase)
+
   // A chase goes to the depot that this one's pointer names, with that pointer added to its trail.
   claim if result is some(:across(_, to, :chase(_, onward))) {
     @pointers.get(chase.instruction.truck) is some(pointer)
@@ -167,6 +250,9 @@ fn Depot.next_step(self, ticket: Ticket, chase: Chase) -> Packet? {
 }
 
 fn Depot.pass_on(edit self, ticket: Ticket, chase: Chase, tries: Int) -> List<Effect> {
+  claim @sends_only(chase, result) and @advances(chase, result)
+  claim @held.get(ticket)?.chase == chase
+
   (some(pointer), some(packet)) = (@pointer_for(chase), @next_step(ticket, chase))
     else return [@note(chase, :no_pointer)] + @search(ticket, chase, 1)
 

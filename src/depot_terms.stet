@@ -1,0 +1,77 @@
+// The terms that a depot's claims use. None of this is built into the program.
+part of depot
+
+// The chase that an effect sends to a depot or a truck, if it does.
+spec fn chase_sent(effect: Effect) -> Chase? {
+  match effect {
+    :send(:across(_, _, :chase(_, chase))) | :send(:down(_, _, :offer(_, chase))) => chase
+    else => none
+  }
+}
+
+spec fn sends_no_chase(effects: [Effect]) -> Bool {
+  every effect in effects { chase_sent(effect) is none }
+}
+
+// The effect takes the chase where this depot's pointer leads: to the truck if that's here, and
+// otherwise to the depot that it names, with the pointer added to the trail.
+spec fn Depot.is_next_step(self, chase: Chase, effect: Effect) -> Bool {
+  pointer = @pointers.get(chase.instruction.truck) else return false
+  match effect {
+    :send(:down(from, to, :offer(_, offered))) =>
+      from == @id == pointer.depot and to == chase.instruction.truck and offered == chase
+    :send(:across(from, to, :chase(_, onward))) => from == @id
+      and to == pointer.depot
+      and to != @id
+      and onward.instruction == chase.instruction
+      and onward.attempt == chase.attempt
+      and onward.trail.origin == chase.trail.origin
+      and onward.trail.hops == chase.trail.hops + [pointer]
+    else => false
+  }
+}
+
+// This depot's pointer says that the truck is here, or is newer than all that the chase has
+// followed.
+spec fn Depot.knows_way(self, chase: Chase) -> Bool {
+  @pointers.get(chase.instruction.truck) is some(pointer)
+    and (pointer.depot == @id or every hop in chase.trail.hops { hop.moves < pointer.moves })
+}
+
+// No chase is sent but this one, and it only on its next step.
+spec fn Depot.sends_only(self, chase: Chase, effects: [Effect]) -> Bool {
+  every effect in effects { chase_sent(effect) is none or @is_next_step(chase, effect) }
+}
+
+// The chase is sent on if this depot knows the way, and otherwise a search begins.
+spec fn Depot.advances(self, chase: Chase, effects: [Effect]) -> Bool {
+  if @knows_way(chase) {
+    any effect in effects { @is_next_step(chase, effect) }
+  } else {
+    any effect in effects { effect is :note(id, _, :searched(_, _)) and id == chase.id() }
+  }
+}
+
+// An instruction's latest chase sets out, with a timer that begins another within the hour in case
+// it's lost.
+spec fn Depot.begins_chase(self, id: InstructionId, effects: [Effect]) -> Bool {
+  entry = @outbox.get(id) else return false
+  chase = Chase { instruction: entry.instruction, attempt: entry.attempts, trail: Trail.new(@id) }
+  @advances(chase, effects) and any effect in effects {
+    effect is :set_timer(wait, timer) and wait <= 1h and timer == :confirmation_due(@id, chase.id())
+  }
+}
+
+// Each chase that's sent takes its first step, along this depot's pointer.
+spec fn Depot.sends_only_first_steps(self, effects: [Effect]) -> Bool {
+  every effect in effects {
+    if chase_sent(effect) is some(sent) {
+      @is_next_step(Chase { ..sent, trail: Trail.new(@id) }, effect)
+    }
+  }
+}
+
+// This chase has come here before, by the same pointer.
+spec fn Depot.is_repeat(self, chase: Chase) -> Bool {
+  chase.trail.hops.last() is some(followed) and @arrivals.has((chase.id(), followed))
+}
