@@ -6,6 +6,7 @@ import ./ids { DepotId, InstructionId, TruckId }
 import ./pointers { Pointer, Pointers, only_advances }
 import ./protocol { Crosslink, Delivery, Effect, Event, Packet, Ticket, Uplink }
 import ./roads { Roads }
+import ./truth { Truth }
 
 const patience = 10s  // How long a depot waits for an answer.
 const max_tries = 3   // How often it sends a chase along one pointer.
@@ -58,6 +59,7 @@ pub fn Depot.new(id: DepotId, roads: Frozen<Roads>) -> Depot { Depot { id, roads
 
 // Takes an instruction from a manager. This depot chases it until it hears that it was shown.
 pub fn Depot.submit(edit self, instruction: Instruction) -> List<Effect> {
+  claim every truth: Truth { stays_true(truth, old self, self, result) }
   claim @outbox.get(instruction.id)?.instruction == instruction
   claim @begins_chase(instruction.id, result) and @sends_only_first_steps(result)
 
@@ -66,6 +68,7 @@ pub fn Depot.submit(edit self, instruction: Instruction) -> List<Effect> {
 }
 
 pub fn Depot.confirmation_due(edit self, chase: ChaseId) -> List<Effect> {
+  claim every truth: Truth { stays_true(truth, old self, self, result) }
   claim if (old @outbox).get(chase.instruction)?.attempts == chase.attempt {
     @begins_chase(chase.instruction, result) and @sends_only_first_steps(result)
   } else {
@@ -78,6 +81,7 @@ pub fn Depot.confirmation_due(edit self, chase: ChaseId) -> List<Effect> {
 
 // Forgets what's only in memory. The pointers, the outbox and the count of tickets are on disk.
 pub fn Depot.crash(edit self) -> List<Effect> {
+  claim every truth: Truth { stays_true(truth, old self, self, result) }
   claim sends_no_chase(result)
 
   losses = @held.values().map(held => @note(held.chase, :lost_in_crash))
@@ -87,6 +91,7 @@ pub fn Depot.crash(edit self) -> List<Effect> {
 }
 
 pub fn Depot.restart(edit self) -> List<Effect> {
+  claim every truth: Truth { stays_true(truth, old self, self, result) }
   claim every id, _ in @outbox { @begins_chase(id, result) }
   claim @sends_only_first_steps(result)
 
@@ -95,6 +100,7 @@ pub fn Depot.restart(edit self) -> List<Effect> {
   for done, id in ids {
     invariant every earlier in 0..done { @begins_chase(ids[earlier], effects) }
     invariant @sends_only_first_steps(effects)
+    invariant every truth: Truth { stays_true(truth, old self, self, effects) }
     invariant every kept: InstructionId { @outbox.has(kept) == (old @outbox).has(kept) }
 
     effects += @start_chase(id)
@@ -104,6 +110,10 @@ pub fn Depot.restart(edit self) -> List<Effect> {
 }
 
 pub fn Depot.hear_truck(edit self, truck: TruckId, message: Uplink) -> List<Effect> {
+  claim every truth: Truth {
+    if truth.fits_uplink(truck, message) { stays_true(truth, old self, self, result) }
+  }
+
   // An instruction stays in the outbox unless this is its receipt.
   claim every id, _ in old @outbox {
     @outbox.has(id) or (message is :receipt(_, chase, _) and chase.instruction.id == id)
@@ -142,6 +152,10 @@ pub fn Depot.hear_truck(edit self, truck: TruckId, message: Uplink) -> List<Effe
 }
 
 pub fn Depot.hear_depot(edit self, from: DepotId, message: Crosslink) -> List<Effect> {
+  claim every truth: Truth {
+    if truth.fits_crosslink(message) { stays_true(truth, old self, self, result) }
+  }
+
   // An instruction stays in the outbox unless this is news of its delivery.
   claim every id, _ in old @outbox {
     @outbox.has(id) or (message is :shortcut(delivery) and delivery.chase.instruction == id)
@@ -158,6 +172,7 @@ pub fn Depot.hear_depot(edit self, from: DepotId, message: Crosslink) -> List<Ef
     @advances(chase, result)
   }
 
+  // Only the chase that arrives is remembered as having come, or is newly held.
   claim every (id, followed) in @arrivals {
     (old @arrivals).has((id, followed))
       or (message is :chase(_, chase) and id == chase.id() and chase.trail.hops.last() == followed)
@@ -188,6 +203,8 @@ pub fn Depot.hear_depot(edit self, from: DepotId, message: Crosslink) -> List<Ef
 }
 
 pub fn Depot.answer_due(edit self, ticket: Ticket) -> List<Effect> {
+  claim every truth: Truth { stays_true(truth, old self, self, result) }
+
   // A chase that's sent again keeps its trail too, and a newer pointer is followed.
   claim if (old @held).get(ticket) is some(held) {
     @sends_only(held.chase, result)
@@ -213,6 +230,7 @@ pub fn Depot.answer_due(edit self, ticket: Ticket) -> List<Effect> {
 }
 
 fn Depot.start_chase(edit self, id: InstructionId) -> List<Effect> {
+  claim every truth: Truth { stays_true(truth, old self, self, result) }
   claim @begins_chase(id, result) and @sends_only_first_steps(result)
   claim @id == old @id
     and identical(@pointers, old @pointers)
@@ -250,6 +268,10 @@ fn Depot.next_step(self, ticket: Ticket, chase: Chase) -> Packet? {
 }
 
 fn Depot.pass_on(edit self, ticket: Ticket, chase: Chase, tries: Int) -> List<Effect> {
+  claim every truth: Truth {
+    if truth.fits_chase(chase) { stays_true(truth, old self, self, result) }
+  }
+
   claim @sends_only(chase, result) and @advances(chase, result)
   claim @held.get(ticket)?.chase == chase
 

@@ -75,3 +75,14 @@ spec fn Depot.sends_only_first_steps(self, effects: [Effect]) -> Bool {
 spec fn Depot.is_repeat(self, chase: Chase) -> Bool {
   chase.trail.hops.last() is some(followed) and @arrivals.has((chase.id(), followed))
 }
+
+// Nothing that this depot keeps is false.
+pub spec fn Depot.fits(self, truth: Truth) -> Bool {
+  (every truck, pointer in @pointers.by_truck { truth.was_at(truck, pointer) })
+    and every _, held in @held { truth.fits_chase(held.chase) }
+}
+
+// If this depot knew nothing false before a step, it knows and says nothing false after it.
+spec fn stays_true(truth: Truth, before: Depot, after: Depot, effects: [Effect]) -> Bool {
+  if before.fits(truth) { after.fits(truth) and truth.fits_effects(effects) }
+}

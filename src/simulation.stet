@@ -6,6 +6,7 @@ import ./network { Network }
 import ./protocol { Effect, Event, Packet, Timer }
 import ./scenario { Action, Scenario }
 import ./truck { Truck }
+import ./truth { Truth }
 
 pub data Entry { at: Duration, chase: ChaseId, depot: DepotId, event: Event }
 
@@ -27,6 +28,22 @@ pub type Simulation {
   pub readonly log: List<Entry> = [],
   agenda: Heap<Scheduled> = Heap(),
   scheduled_count: Int = 0,
+}
+  // A pointer never lies: the truck really was at that depot after that move.
+  claim every site in @sites {
+    every id, pointer in site.depot.pointers.by_truck {
+      @trucks.get(Int(id)) is some(truck) and truck.journey.get(pointer.moves) == pointer.depot
+    }
+  }
+  // That lasts because nothing else is false either, at a depot or on its way to one.
+  claim every site in @sites { site.depot.fits(Truth { trucks: @trucks }) }
+  claim every item in @agenda.items() { is_true(item.happening, Truth { trucks: @trucks }) }
+  claim every n, truck in @trucks { Int(truck.id) == n }
+
+spec fn Simulation.truth(self) -> Truth { Truth { trucks: @trucks } }
+
+spec fn is_true(happening: Happening, truth: Truth) -> Bool {
+  if happening is :arrival(packet) { truth.fits_packet(packet) }
 }
 
 pub fn Simulation.new(scenario: Scenario, seed: u64) -> Simulation {
@@ -73,6 +90,8 @@ pub fn Simulation.run_until(edit self, end: Duration) {
 }
 
 fn Simulation.act(edit self, action: Action) -> List<Effect> {
+  claim @truth().fits_effects(result)
+
   match action {
     :move(truck, to) => @trucks[Int(truck)].move_to(to)
     :tell(via, instruction) => @sites[Int(via)].submit(instruction)
@@ -86,9 +105,13 @@ fn Simulation.act(edit self, action: Action) -> List<Effect> {
 }
 
 fn Simulation.deliver(edit self, packet: Packet) -> List<Effect> {
+  proved require @truth().fits_packet(packet)
+  claim @truth().fits_effects(result)
+
   match packet {
-    :up(from, to, message) => @if_up(to, (edit depot) => depot.hear_truck(from, message))
-    :across(from, to, message) => @if_up(to, (edit depot) => depot.hear_depot(from, message))
+    :up(from, to, message) => @sites[Int(to)].if_up((edit depot) => depot.hear_truck(from, message))
+    :across(from, to, message) =>
+      @sites[Int(to)].if_up((edit depot) => depot.hear_depot(from, message))
     :down(from, to, message) => {
       edit truck = @trucks[Int(to)]
       if truck.position.depot == from { truck.receive(message) } else { [] }
@@ -97,24 +120,20 @@ fn Simulation.deliver(edit self, packet: Packet) -> List<Effect> {
 }
 
 fn Simulation.ring(edit self, timer: Timer) -> List<Effect> {
+  claim @truth().fits_effects(result)
+
   match timer {
     :repeat_hello(truck, moves) => @trucks[Int(truck)].repeat_hello(moves)
-    :answer_due(at, ticket) => @if_up(at, (edit depot) => depot.answer_due(ticket))
-    :confirmation_due(at, chase) => @if_up(at, (edit depot) => depot.confirmation_due(chase))
+    :answer_due(at, ticket) => @sites[Int(at)].if_up((edit depot) => depot.answer_due(ticket))
+    :confirmation_due(at, chase) =>
+      @sites[Int(at)].if_up((edit depot) => depot.confirmation_due(chase))
   }
 }
 
-// A depot that's down misses its packets and timers for good.
-fn Simulation.if_up(
-  edit self,
-  id: DepotId,
-  handle: fn(edit Depot) -> List<Effect>,
-) -> List<Effect> {
-  edit site = @sites[Int(id)]
-  if site.is_up { handle(edit site.depot) } else { [] }
-}
-
 fn Simulation.carry_out(edit self, take effect: Effect) {
+  proved require @truth().fits_effect(effect)
+  claim identical(@trucks, old @trucks)
+
   match take effect {
     :send(packet) => for delay in @network.carry(packet) {
       @schedule(@now + delay, :arrival(packet))
@@ -125,8 +144,15 @@ fn Simulation.carry_out(edit self, take effect: Effect) {
 }
 
 fn Simulation.schedule(edit self, at: Duration, take happening: Happening) {
+  proved require is_true(happening, @truth())
+
   @agenda.push(Scheduled { at, order: @scheduled_count, happening }, is_sooner)
   @scheduled_count += 1
+}
+
+// A depot that's down misses its packets and timers for good.
+fn Site.if_up(edit self, handle: fn(edit Depot) -> List<Effect>) -> List<Effect> {
+  if @is_up { handle(edit @depot) } else { [] }
 }
 
 fn Site.submit(edit self, instruction: Instruction) -> List<Effect> {

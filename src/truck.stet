@@ -9,10 +9,14 @@ const hello_interval = 1m
 pub type Truck {
   pub readonly id: TruckId,
   pub readonly position: Pointer,
+  pub readonly journey: ProofOnly<List<DepotId>>,  // Where it was after each move, from move 0.
   is_welcomed: Bool = false,
   pub readonly screen: List<Instruction> = [],  // All that the driver has been shown, in order.
   shown: Set<InstructionId> = Set(),
 }
+  // The journey ends where the truck is, and its past is never rewritten.
+  claim @journey.size == @position.moves + 1 and @journey.last() == @position.depot
+  claim every method { (old @journey).is_prefix_of(@journey) and @id == old @id }
   // No instruction is shown twice.
   claim every later in 0..@screen.size {
     every earlier in 0..later { @screen[earlier].id != @screen[later].id }
@@ -28,7 +32,7 @@ pub spec fn is_on(screen: [Instruction], id: InstructionId) -> Bool {
 }
 
 pub fn Truck.new(id: TruckId, start: DepotId) -> Truck {
-  Truck { id, position: Pointer { depot: start, moves: 0 } }
+  Truck { id, position: Pointer { depot: start, moves: 0 }, journey: proof_only([start]) }
 }
 
 // Announces the truck to its depot. It does that until it's welcomed, as the depot may be down.
@@ -49,6 +53,7 @@ pub fn Truck.move_to(edit self, next: DepotId) -> List<Effect> {
 
   left = @position.depot
   @position = Pointer { depot: next, moves: @position.moves + 1 }
+  @journey = proof_only(@journey + [next])
   @is_welcomed = false
   goodbye: Effect = :send(:up(@id, left, :goodbye(@position)))
   [goodbye] + @say_hello()
