@@ -59,7 +59,10 @@ pub fn Depot.new(id: DepotId, roads: Frozen<Roads>) -> Depot { Depot { id, roads
 
 // Takes an instruction from a manager. This depot chases it until it hears that it was shown.
 pub fn Depot.submit(edit self, instruction: Instruction) -> List<Effect> {
-  claim every truth: Truth { stays_true(truth, old self, self, result) }
+  claim every truth: Truth {
+    if truth.is_genuine(instruction) { stays_true(truth, old self, self, result) }
+  }
+
   claim @outbox.get(instruction.id)?.instruction == instruction
   claim @begins_chase(instruction.id, result) and @sends_only_first_steps(result)
 

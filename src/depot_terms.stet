@@ -79,10 +79,18 @@ spec fn Depot.is_repeat(self, chase: Chase) -> Bool {
 // Nothing that this depot keeps is false.
 pub spec fn Depot.fits(self, truth: Truth) -> Bool {
   (every truck, pointer in @pointers.by_truck { truth.was_at(truck, pointer) })
-    and every _, held in @held { truth.fits_chase(held.chase) }
+    and (every _, held in @held { truth.fits_chase(held.chase) })
+    and every id, entry in @outbox {
+      entry.instruction.id == id and truth.is_genuine(entry.instruction)
+    }
 }
 
-// If this depot knew nothing false before a step, it knows and says nothing false after it.
-spec fn stays_true(truth: Truth, before: Depot, after: Depot, effects: [Effect]) -> Bool {
-  if before.fits(truth) { after.fits(truth) and truth.fits_effects(effects) }
+// If a depot knew nothing false before a step, it knows and says nothing false after it, and has
+// let go of no instruction that wasn't shown.
+pub spec fn stays_true(truth: Truth, before: Depot, after: Depot, effects: [Effect]) -> Bool {
+  if before.fits(truth) {
+    after.fits(truth)
+      and truth.fits_effects(effects)
+      and every id, _ in before.outbox { after.outbox.has(id) or truth.was_shown(id) }
+  }
 }

@@ -14,14 +14,18 @@ pub type Action =
 
 pub data Step { at: Duration, action: Action }
 
-pub data Scenario {
-  depots: Names = Names {},
-  trucks: Names = Names {},
-  roads: Roads = Roads.new(),
-  starts: List<DepotId> = [],  // Each truck's first depot.
-  steps: List<Step> = [],      // In the file's order, which needn't be the order of their times.
-  instruction_count: Int = 0,
+pub type Scenario {
+  pub readonly depots: Names = Names {},
+  pub readonly trucks: Names = Names {},
+  pub readonly roads: Roads = Roads.new(),
+  pub readonly starts: List<DepotId> = [],  // Each truck's first depot.
+  pub readonly steps: List<Step> = [],  // In the file's order, and not by their times.
+  pub readonly instructions: List<Instruction> = [],  // By their numbers.
 }
+  // Two different instructions never share a number, so neither can be taken for the other.
+  claim every step in @steps {
+    if step.action is :tell(_, told) { @instructions.get(Int(told.id)) == told }
+  }
 
 // Numbers names from 0, in the order that they first appear.
 pub type Names { pub readonly list: List<Text> = [], numbers: Map<Text, Int> = Map() }
@@ -71,7 +75,7 @@ fn Scenario.add_line(edit self, line: Str) {
       at = times.parse(words.first() else "")
         else fail mistake("expected road, truck or a time such as 9:30")
       action = @parse_action(words[1..], after_quote)
-      if action is :tell(_, _) { @instruction_count += 1 }
+      if action is :tell(_, instruction) { @instructions.push(instruction) }
       @steps.push(Step { at, action })
     }
   }
@@ -82,7 +86,7 @@ fn Scenario.parse_action(self, words: [Str], after_quote: Str?) -> Action {
     (["move", truck, "to", depot], none) => :move(@truck(truck), @depot(depot))
     (["tell", truck, "via", depot], some(quoted)) => {
       text = quoted.strip_suffix("\"") else fail mistake("the line has to end with a quote")
-      id = InstructionId(@instruction_count)
+      id = InstructionId(@instructions.size)
       :tell(@depot(depot), Instruction { id, truck: @truck(truck), text })
     }
     (["crash", depot], none) => :crash(@depot(depot))

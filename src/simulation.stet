@@ -1,6 +1,6 @@
 // Runs a scenario: keeps the clock, and carries packets and timers between the nodes.
 import ./chase { ChaseId, Instruction }
-import ./depot { Depot }
+import ./depot { Depot, stays_true }
 import ./ids { DepotId, TruckId }
 import ./network { Network }
 import ./protocol { Effect, Event, Packet, Timer }
@@ -28,6 +28,7 @@ pub type Simulation {
   pub readonly log: List<Entry> = [],
   agenda: Heap<Scheduled> = Heap(),
   scheduled_count: Int = 0,
+  instructions: ProofOnly<List<Instruction>>,
 }
   // A pointer never lies: the truck really was at that depot after that move.
   claim every site in @sites {
@@ -36,14 +37,55 @@ pub type Simulation {
     }
   }
   // That lasts because nothing else is false either, at a depot or on its way to one.
-  claim every site in @sites { site.depot.fits(Truth { trucks: @trucks }) }
-  claim every item in @agenda.items() { is_true(item.happening, Truth { trucks: @trucks }) }
+  claim every site in @sites { site.fits(@truth()) }
+  claim every item in @agenda.items() { is_true(item.happening, @truth()) }
   claim every n, truck in @trucks { Int(truck.id) == n }
+  // A driver sees only what a manager sent, word for word.
+  claim every truck in @trucks {
+    every instruction in truck.screen { @truth().is_genuine(instruction) }
+  }
+  // The log tells of no delivery that didn't happen.
+  claim every entry in @log { @truth().fits_event(entry.chase.instruction, entry.event) }
+  // No instruction vanishes, whatever happens next.
+  claim every method {
+    every via: DepotId {
+      every instruction: Instruction {
+        if (old self).accounts_for(via, instruction) { @accounts_for(via, instruction) }
+      }
+    }
+  }
 
-spec fn Simulation.truth(self) -> Truth { Truth { trucks: @trucks } }
+spec fn Simulation.truth(self) -> Truth { Truth { trucks: @trucks, instructions: @instructions } }
 
 spec fn is_true(happening: Happening, truth: Truth) -> Bool {
-  if happening is :arrival(packet) { truth.fits_packet(packet) }
+  match happening {
+    :action(action) => if action is :tell(_, instruction) { truth.is_genuine(instruction) }
+    :arrival(packet) => truth.fits_packet(packet)
+    :alarm(_) => true
+  }
+}
+
+spec fn Site.fits(self, truth: Truth) -> Bool {
+  @depot.fits(truth) and every instruction in @unsubmitted { truth.is_genuine(instruction) }
+}
+
+spec fn site_stays_true(truth: Truth, before: Site, after: Site, effects: [Effect]) -> Bool {
+  if before.fits(truth) {
+    after.fits(truth) and truth.fits_effects(effects) and every instruction: Instruction {
+      if before.keeps(instruction) { after.keeps(instruction) or truth.was_shown(instruction.id) }
+    }
+  }
+}
+
+// The instruction is in the depot's outbox, or a manager has it ready for when the depot is back.
+pub spec fn Site.keeps(self, instruction: Instruction) -> Bool {
+  @depot.outbox.get(instruction.id)?.instruction == instruction or @unsubmitted.has(instruction)
+}
+
+// The instruction is on its truck's screen, or is still kept where it was handed in.
+pub spec fn Simulation.accounts_for(self, via: DepotId, instruction: Instruction) -> Bool {
+  (@trucks.get(Int(instruction.truck)) is some(truck) and truck.screen.has(instruction))
+    or (@sites.get(Int(via)) is some(site) and site.keeps(instruction))
 }
 
 pub fn Simulation.new(scenario: Scenario, seed: u64) -> Simulation {
@@ -54,6 +96,7 @@ pub fn Simulation.new(scenario: Scenario, seed: u64) -> Simulation {
     }),
     trucks: List.filled_by(scenario.starts.size, n => Truck.new(TruckId(n), scenario.starts[n])),
     network: Network.new(seed),
+    instructions: proof_only(scenario.instructions),
   }
 
   for step in scenario.steps { simulation.schedule(step.at, :action(step.action)) }
@@ -90,6 +133,8 @@ pub fn Simulation.run_until(edit self, end: Duration) {
 }
 
 fn Simulation.act(edit self, action: Action) -> List<Effect> {
+  proved require is_true(:action(action), @truth())
+  claim if action is :tell(via, instruction) { @accounts_for(via, instruction) }
   claim @truth().fits_effects(result)
 
   match action {
@@ -167,9 +212,22 @@ fn Site.crash(edit self) -> List<Effect> {
 }
 
 fn Site.restart(edit self) -> List<Effect> {
+  claim if old @is_up { result == [] and identical(self, old self) }
+  claim every truth: Truth { site_stays_true(truth, old self, self, result) }
+
   if @is_up { return [] }
   @is_up = true
   var effects = @depot.restart()
-  for instruction in replace(edit @unsubmitted, []) { effects += @depot.submit(instruction) }
+  for done, instruction in @unsubmitted {
+    invariant every truth: Truth {
+      if (old self).fits(truth) { stays_true(truth, old @depot, @depot, effects) }
+    }
+
+    invariant every earlier in 0..done { @depot.outbox.has(@unsubmitted[earlier].id) }
+
+    effects += @depot.submit(instruction)
+  }
+
+  @unsubmitted.clear()
   effects
 }
