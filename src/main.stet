@@ -48,8 +48,7 @@ fn main() -> u8 {
     }
   }
 
-  var run = Simulation.new(plan, options.seed)
-  run.run_until(until else default_end(plan))
+  run = Simulation.run(plan, options.seed, until else default_end(plan))
   io.with_stdout(
     add => report.write(plan, run, line => add("{printf.replace_control_chars(line)}\n"))
   ) catch e {

@@ -4,7 +4,7 @@ import ./depot { Depot, stays_true }
 import ./ids { DepotId, TruckId }
 import ./network { Network }
 import ./protocol { Effect, Event, Packet, Timer }
-import ./scenario { Action, Scenario }
+import ./scenario { Action, Scenario, Step }
 import ./truck { Truck }
 import ./truth { Truth }
 
@@ -40,6 +40,7 @@ pub type Simulation {
   claim every site in @sites { site.fits(@truth()) }
   claim every item in @agenda.items() { is_true(item.happening, @truth()) }
   claim every n, truck in @trucks { Int(truck.id) == n }
+  claim is_heap(@agenda.items(), is_sooner)
   // A driver sees only what a manager sent, word for word.
   claim every truck in @trucks {
     every instruction in truck.screen { @truth().is_genuine(instruction) }
@@ -88,7 +89,35 @@ pub spec fn Simulation.accounts_for(self, via: DepotId, instruction: Instruction
     or (@sites.get(Int(via)) is some(site) and site.keeps(instruction))
 }
 
+// The step is on the agenda, at its own time.
+spec fn Simulation.awaits(self, step: Step) -> Bool {
+  any item in @agenda.items() {
+    item.at == step.at and item.happening == :action(step.action)
+  }
+}
+
+// Runs a scenario from its start until `end`.
+pub fn Simulation.run(scenario: Scenario, seed: u64, end: Duration) -> Simulation {
+  claim result.now == end
+  claim result.has_lost_nothing(scenario)
+
+  var simulation = Simulation.new(scenario, seed)
+  simulation.run_until(end)
+  simulation
+}
+
+// Each instruction that the scenario has sent by now is shown, or is still kept.
+pub spec fn Simulation.has_lost_nothing(self, scenario: Scenario) -> Bool {
+  every step in scenario.steps {
+    if step.at <= @now and step.action is :tell(via, instruction) {
+      @accounts_for(via, instruction)
+    }
+  }
+}
+
 pub fn Simulation.new(scenario: Scenario, seed: u64) -> Simulation {
+  claim every step in scenario.steps { result.awaits(step) }
+
   roads = Frozen.of(scenario.roads)
   var simulation = Simulation {
     sites: List.filled_by(scenario.depots.list.size, n => Site {
@@ -116,8 +145,22 @@ pub fn Simulation.truck(self, truck: TruckId) -> read Truck { @trucks[Int(truck)
 // Runs all that's due by `end`.
 pub fn Simulation.run_until(edit self, end: Duration) {
   require end >= @now
+  claim @now == end
+
+  // No instruction that's due is skipped.
+  claim every step: Step {
+    if (old self).awaits(step) and step.action is :tell(via, instruction) {
+      @accounts_for(via, instruction) or (step.at > end and @awaits(step))
+    }
+  }
 
   while @agenda.peek() is some(first) and first.at <= end {
+    invariant every step: Step {
+      if (old self).awaits(step) and step.action is :tell(via, instruction) {
+        @accounts_for(via, instruction) or @awaits(step)
+      }
+    }
+
     next = @agenda.pop(is_sooner) else panic("the agenda has a first item")
     @now = next.at
     effects = match next.happening {
@@ -178,6 +221,9 @@ fn Simulation.ring(edit self, timer: Timer) -> List<Effect> {
 fn Simulation.carry_out(edit self, take effect: Effect) {
   proved require @truth().fits_effect(effect)
   claim identical(@trucks, old @trucks)
+  claim every step: Step {
+    if (old self).awaits(step) { @awaits(step) }
+  }
 
   match take effect {
     :send(packet) => for delay in @network.carry(packet) {
@@ -190,6 +236,11 @@ fn Simulation.carry_out(edit self, take effect: Effect) {
 
 fn Simulation.schedule(edit self, at: Duration, take happening: Happening) {
   proved require is_true(happening, @truth())
+  claim every step: Step {
+    if (old self).awaits(step) or (step.at == at and happening == :action(step.action)) {
+      @awaits(step)
+    }
+  }
 
   @agenda.push(Scheduled { at, order: @scheduled_count, happening }, is_sooner)
   @scheduled_count += 1
