@@ -3,7 +3,7 @@ import ./chase { Instruction, Trail }
 import ./ids { DepotId, InstructionId }
 import ./pointers { Pointer }
 import ./protocol { Event }
-import ./scenario { Scenario }
+import ./scenario { Scenario, Step }
 import ./simulation { Entry, Simulation }
 import ./times
 
@@ -12,9 +12,10 @@ const max_listed_depots = 8
 data Sent { at: Duration, via: DepotId, instruction: Instruction }
 
 pub fn write<E>(scenario: Scenario, simulation: Simulation, print: fn(Str) fails E) {
+  proved require simulation.is_run_of(scenario)
+
   histories = simulation.log.group_by(entry => entry.chase.instruction)
   all_sent = sent_by(scenario, simulation.now)
-  var waiting = List<Sent>()
   for sent in all_sent {
     print(
       "{title(scenario, sent.instruction)}, sent via {scenario.depot_name(sent.via)} at {times.format(sent.at)}"
@@ -22,9 +23,9 @@ pub fn write<E>(scenario: Scenario, simulation: Simulation, print: fn(Str) fails
     history = histories.get(sent.instruction.id) else []
     for line in chase_lines(scenario, sent.instruction, history) { print(line) }
     print("")
-    if not history.any(entry => entry.event is :shown(_)) { waiting.push(sent) }
   }
 
+  waiting = still_waiting(scenario, simulation)
   if not waiting.is_empty() {
     print("Still waiting:")
     for sent in waiting {
@@ -43,7 +44,38 @@ pub fn write<E>(scenario: Scenario, simulation: Simulation, print: fn(Str) fails
   )
 }
 
+spec fn is_sent_by(scenario: Scenario, end: Duration, sent: Sent) -> Bool {
+  sent.at <= end
+    and scenario.steps.has(Step { at: sent.at, action: :tell(sent.via, sent.instruction) })
+}
+
+fn still_waiting(scenario: Scenario, simulation: Simulation) -> List<Sent> {
+  proved require simulation.is_run_of(scenario)
+
+  // The list has just the instructions that have been sent, and aren't on their truck's screen.
+  claim every sent: Sent {
+    result.has(sent)
+      == (is_sent_by(scenario, simulation.now, sent)
+        and not simulation.is_on_screen(sent.instruction))
+  }
+
+  // Each of them is still kept where it was handed in.
+  claim every sent in result {
+    simulation.sites.get(Int(sent.via)) is some(site) and site.keeps(sent.instruction)
+  }
+
+  var waiting = List<Sent>()
+  for sent in sent_by(scenario, simulation.now) {
+    truck = simulation.truck(sent.instruction.truck)
+    if not truck.has_shown(sent.instruction.id) { waiting.push(sent) }
+  }
+
+  waiting
+}
+
 fn sent_by(scenario: Scenario, end: Duration) -> List<Sent> {
+  claim every sent: Sent { result.has(sent) == is_sent_by(scenario, end, sent) }
+
   scenario.steps.filter_map(step => {
     :tell(via, instruction) = step.action else return none
     if step.at <= end { Sent { at: step.at, via, instruction } } else { none }

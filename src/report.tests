@@ -3,9 +3,8 @@ import ./scenario
 
 fn report_of(steps: [Str], end: Duration) -> Text {
   plan = scenario.parse(steps.join("\n"))
-  var run = Simulation.new(plan, 1), text = ""
-  run.run_until(end)
-  write(plan, run, line => text.add("{line}\n"))
+  var text = ""
+  write(plan, Simulation.run(plan, 1, end), line => text.add("{line}\n"))
   text
 }
 

@@ -47,6 +47,7 @@ pub type Simulation {
   }
   // The log tells of no delivery that didn't happen.
   claim every entry in @log { @truth().fits_event(entry.chase.instruction, entry.event) }
+  claim every method { @instructions == old @instructions }
   // No instruction vanishes, whatever happens next.
   claim every method {
     every via: DepotId {
@@ -83,10 +84,13 @@ pub spec fn Site.keeps(self, instruction: Instruction) -> Bool {
   @depot.outbox.get(instruction.id)?.instruction == instruction or @unsubmitted.has(instruction)
 }
 
+pub spec fn Simulation.is_on_screen(self, instruction: Instruction) -> Bool {
+  @trucks.get(Int(instruction.truck)) is some(truck) and truck.screen.has(instruction)
+}
+
 // The instruction is on its truck's screen, or is still kept where it was handed in.
 pub spec fn Simulation.accounts_for(self, via: DepotId, instruction: Instruction) -> Bool {
-  (@trucks.get(Int(instruction.truck)) is some(truck) and truck.screen.has(instruction))
-    or (@sites.get(Int(via)) is some(site) and site.keeps(instruction))
+  @is_on_screen(instruction) or (@sites.get(Int(via)) is some(site) and site.keeps(instruction))
 }
 
 // The step is on the agenda, at its own time.
@@ -99,16 +103,16 @@ spec fn Simulation.awaits(self, step: Step) -> Bool {
 // Runs a scenario from its start until `end`.
 pub fn Simulation.run(scenario: Scenario, seed: u64, end: Duration) -> Simulation {
   claim result.now == end
-  claim result.has_lost_nothing(scenario)
+  claim result.is_run_of(scenario)
 
   var simulation = Simulation.new(scenario, seed)
   simulation.run_until(end)
   simulation
 }
 
-// Each instruction that the scenario has sent by now is shown, or is still kept.
-pub spec fn Simulation.has_lost_nothing(self, scenario: Scenario) -> Bool {
-  every step in scenario.steps {
+// This run has the scenario's instructions, and each that's due by now is shown or still kept.
+pub spec fn Simulation.is_run_of(self, scenario: Scenario) -> Bool {
+  @instructions == scenario.instructions and every step in scenario.steps {
     if step.at <= @now and step.action is :tell(via, instruction) {
       @accounts_for(via, instruction)
     }
@@ -117,6 +121,7 @@ pub spec fn Simulation.has_lost_nothing(self, scenario: Scenario) -> Bool {
 
 pub fn Simulation.new(scenario: Scenario, seed: u64) -> Simulation {
   claim every step in scenario.steps { result.awaits(step) }
+  claim result.instructions == scenario.instructions
 
   roads = Frozen.of(scenario.roads)
   var simulation = Simulation {

@@ -35,6 +35,12 @@ pub fn Truck.new(id: TruckId, start: DepotId) -> Truck {
   Truck { id, position: Pointer { depot: start, moves: 0 }, journey: proof_only([start]) }
 }
 
+pub fn Truck.has_shown(self, id: InstructionId) -> Bool {
+  claim result == is_on(@screen, id)
+
+  @shown.has(id)
+}
+
 // Announces the truck to its depot. It does that until it's welcomed, as the depot may be down.
 pub fn Truck.say_hello(self) -> List<Effect> {
   [
@@ -86,7 +92,7 @@ pub fn Truck.receive(edit self, message: Downlink) -> List<Effect> {
 fn Truck.accept(edit self, ticket: Ticket, chase: Chase) -> List<Effect> {
   if chase.instruction.truck != @id { return [] }
 
-  is_new = not @shown.has(chase.instruction.id)
+  is_new = not @has_shown(chase.instruction.id)
   if is_new {
     @shown.add(chase.instruction.id)
     @screen.push(chase.instruction)
