@@ -1,8 +1,11 @@
 // Runs a scenario: keeps the clock, and carries packets and timers between the nodes.
+part simulation_terms
+
 import ./chase { ChaseId, Instruction }
 import ./depot { Depot, stays_true }
 import ./ids { DepotId, TruckId }
 import ./network { Network }
+import ./pointers { only_advances }
 import ./protocol { Effect, Event, Packet, Timer }
 import ./scenario { Action, Scenario, Step }
 import ./truck { Truck }
@@ -47,6 +50,18 @@ pub type Simulation {
   }
   // The log tells of no delivery that didn't happen.
   claim every entry in @log { @truth().fits_event(entry.chase.instruction, entry.event) }
+  // No node is swapped for a fresh one, which would get around its own rules.
+  claim every method {
+    @sites.size == old @sites.size and every n, site in old @sites {
+      only_advances(site.depot.pointers, @sites[n].depot.pointers)
+    }
+  }
+  claim every method {
+    @trucks.size == old @trucks.size and every n, truck in old @trucks {
+      truck.screen.is_prefix_of(@trucks[n].screen)
+        and truck.journey.is_prefix_of(@trucks[n].journey)
+    }
+  }
   claim every method { @instructions == old @instructions }
   // No instruction vanishes, whatever happens next.
   claim every method {
@@ -57,49 +72,6 @@ pub type Simulation {
     }
   }
 
-spec fn Simulation.truth(self) -> Truth { Truth { trucks: @trucks, instructions: @instructions } }
-
-spec fn is_true(happening: Happening, truth: Truth) -> Bool {
-  match happening {
-    :action(action) => if action is :tell(_, instruction) { truth.is_genuine(instruction) }
-    :arrival(packet) => truth.fits_packet(packet)
-    :alarm(_) => true
-  }
-}
-
-spec fn Site.fits(self, truth: Truth) -> Bool {
-  @depot.fits(truth) and every instruction in @unsubmitted { truth.is_genuine(instruction) }
-}
-
-spec fn site_stays_true(truth: Truth, before: Site, after: Site, effects: [Effect]) -> Bool {
-  if before.fits(truth) {
-    after.fits(truth) and truth.fits_effects(effects) and every instruction: Instruction {
-      if before.keeps(instruction) { after.keeps(instruction) or truth.was_shown(instruction.id) }
-    }
-  }
-}
-
-// The instruction is in the depot's outbox, or a manager has it ready for when the depot is back.
-pub spec fn Site.keeps(self, instruction: Instruction) -> Bool {
-  @depot.outbox.get(instruction.id)?.instruction == instruction or @unsubmitted.has(instruction)
-}
-
-pub spec fn Simulation.is_on_screen(self, instruction: Instruction) -> Bool {
-  @trucks.get(Int(instruction.truck)) is some(truck) and truck.screen.has(instruction)
-}
-
-// The instruction is on its truck's screen, or is still kept where it was handed in.
-pub spec fn Simulation.accounts_for(self, via: DepotId, instruction: Instruction) -> Bool {
-  @is_on_screen(instruction) or (@sites.get(Int(via)) is some(site) and site.keeps(instruction))
-}
-
-// The step is on the agenda, at its own time.
-spec fn Simulation.awaits(self, step: Step) -> Bool {
-  any item in @agenda.items() {
-    item.at == step.at and item.happening == :action(step.action)
-  }
-}
-
 // Runs a scenario from its start until `end`.
 pub fn Simulation.run(scenario: Scenario, seed: u64, end: Duration) -> Simulation {
   claim result.now == end
@@ -108,15 +80,6 @@ pub fn Simulation.run(scenario: Scenario, seed: u64, end: Duration) -> Simulatio
   var simulation = Simulation.new(scenario, seed)
   simulation.run_until(end)
   simulation
-}
-
-// This run has the scenario's instructions, and each that's due by now is shown or still kept.
-pub spec fn Simulation.is_run_of(self, scenario: Scenario) -> Bool {
-  @instructions == scenario.instructions and every step in scenario.steps {
-    if step.at <= @now and step.action is :tell(via, instruction) {
-      @accounts_for(via, instruction)
-    }
-  }
 }
 
 pub fn Simulation.new(scenario: Scenario, seed: u64) -> Simulation {
@@ -200,6 +163,7 @@ fn Simulation.act(edit self, action: Action) -> List<Effect> {
 fn Simulation.deliver(edit self, packet: Packet) -> List<Effect> {
   proved require @truth().fits_packet(packet)
   claim @truth().fits_effects(result)
+  claim if packet is :up(_, to, _) | :across(_, to, _) { idles_if_down(to, old self, self, result) }
 
   match packet {
     :up(from, to, message) => @sites[Int(to)].if_up((edit depot) => depot.hear_truck(from, message))
@@ -214,6 +178,9 @@ fn Simulation.deliver(edit self, packet: Packet) -> List<Effect> {
 
 fn Simulation.ring(edit self, timer: Timer) -> List<Effect> {
   claim @truth().fits_effects(result)
+  claim if timer is :answer_due(at, _) | :confirmation_due(at, _) {
+    idles_if_down(at, old self, self, result)
+  }
 
   match timer {
     :repeat_hello(truck, moves) => @trucks[Int(truck)].repeat_hello(moves)
@@ -263,11 +230,14 @@ fn Site.submit(edit self, instruction: Instruction) -> List<Effect> {
 }
 
 fn Site.crash(edit self) -> List<Effect> {
+  claim not @is_up
+
   @is_up = false
   @depot.crash()
 }
 
 fn Site.restart(edit self) -> List<Effect> {
+  claim @is_up
   claim if old @is_up { result == [] and identical(self, old self) }
   claim every truth: Truth { site_stays_true(truth, old self, self, result) }
 
