@@ -144,3 +144,23 @@ test "a crash loses the chase, but not the pointer or the instruction" {
   expect depot.answer_due(first_ticket) == []
   expect depot.confirmation_due(attempt(1)) == []
 }
+
+test "a chase that was lost in a crash isn't taken for a repeat when it's sent again" {
+  var depot = depot_knowing(pointer(2, 2))
+  _ = depot.be_chased(1)
+  _ = depot.crash()
+  _ = depot.restart()
+  expect events(depot.be_chased(1)) == [:forwarded(pointer(2, 2))]
+}
+
+test "a depot holds many chases apart, and a restart chases the unconfirmed in their order" {
+  var depot = depot_knowing(pointer(2, 2))
+  for id in reverse 0..300 { _ = depot.submit(instruction(id)) }
+  expect depot.crash().size == 300
+
+  chased = packets(depot.restart()).filter_map(packet => {
+    if packet is :across(_, _, :chase(_, chase)) { Int(chase.instruction.id) } else { none }
+  })
+
+  expect chased == List.filled_by(300, id => id)
+}

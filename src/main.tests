@@ -54,6 +54,13 @@ test "waiting instructions are listed, until their truck's depot is back" with s
   })
 }
 
+test "a run ends two hours after the latest step, wherever that is in the file" with scenarios {
+  with_tool(() => {
+    output = run_command("", input: stranded + "\n0:30 move T to A").stdout
+    expect output.contains("At 06:00:00: 3 sent")
+  })
+}
+
 test "a seed repeats its run" with scenarios {
   input = stranded + "\n0:00 lose 30%\n0:00 delay 1s to 20s"
   with_tool(() => {

@@ -1,4 +1,6 @@
+import ./ids { TruckId }
 import ./protocol { Ticket }
+import ./samples { pointer }
 
 fn packet(from: Int, to: Int) -> Packet { :across(DepotId(from), DepotId(to), :taken(Ticket(0))) }
 
@@ -28,4 +30,26 @@ test "delays cover their whole range" {
   network.apply(:delay(2s, 4s))
   for _ in 0..100 { delays.extend(network.carry(packet(0, 1))) }
   expect delays == Set.of([2s, 3s, 4s])
+}
+
+test "faults apply between a truck and its depot too, but cuts don't" {
+  (truck, depot) = (TruckId(0), DepotId(1))
+  sent =
+    each(Packet.up(truck, depot, :hello(pointer(1, 0))), Packet.down(depot, truck, :welcome(0)))
+  var network = Network.new(1)
+  network.apply(:cut(DepotId(0), depot))
+  network.apply(:delay(7s, 7s))
+  network.apply(:duplicates(100))
+  expect network.carry(sent) == [7s, 7s]
+
+  network.apply(:loss(100))
+  expect network.carry(sent) == []
+}
+
+test "each copy of a packet has its own delay" {
+  var network = Network.new(1), fates = Set<List<Duration>>()
+  network.apply(:delay(1s, 2s))
+  network.apply(:duplicates(100))
+  for _ in 0..100 { fates.add(network.carry(packet(0, 1))) }
+  expect fates.size == 4
 }

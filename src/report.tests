@@ -68,3 +68,23 @@ test "a silent truck and an ignored copy are reported, and a chase that differs 
     "    01:05:02  A hears that it was delivered",
   ]
 }
+
+test "every waiting instruction is printed, however many there are" {
+  tells = `1:00 tell T via A "Stop"` + "\n"
+  text = report_of(["road A B", "truck T at B", "0:00 crash B", tells.repeat(500)], 1h)
+  expect text.lines().filter(line => line.starts_with("  #")).map(line => copy line)
+    == List.filled_by(500, n => "  #{n + 1} \"Stop\" for T: kept at A, and T is at B (down)")
+}
+
+test "a chase is given in full if it differs from the last in only a move count" {
+  steps = [
+    "road A B",
+    "truck T at A",
+    "1:00 move T to B",
+    "2:00 crash B",
+    `3:00 tell T via A "Stop"`,
+  ]
+  text = report_of([steps.join("\n"), "3:02 move T to A", "3:03 move T to B"], 3h + 20m)
+  expect text.contains("  Chase 2\n    03:05:00  A forwards it to B (move 3)\n")
+  expect text.contains("  Chase 3 went the same way, from 03:15:00\n")
+}

@@ -132,6 +132,12 @@ test "a truck says hello every minute until it's answered" {
   expect run(["0:00 crash B", "1:00 move T to B", "1:10 restart B"]).network.traffic.sent == 15
 }
 
+test "a truck's first hello goes at 0:00, after that moment's faults" {
+  var simulation = Simulation.new(scenario.parse("road A B\ntruck T at A\n0:00 lose 100%"), 1)
+  simulation.run_until(0s)
+  expect simulation.network.traffic.sent == 1 and simulation.network.traffic.lost == 1
+}
+
 test "a search waits 10 seconds for each try and each round" {
   simulation = run(["1:00 move T to B", "2:00 move T to E", "3:00 crash B", tell_at_five])
   steps = simulation.log.filter(entry => entry.event is :tried_again | :searched(_, _))
