@@ -78,26 +78,49 @@ next morning is 33:00. Timed lines can be in any order. A line that begins with 
 
 src/depot.stet and src/truck.stet have the rules that each node follows, and src/protocol.stet what
 they say to each other. A node knows only the road map and what it's told. src/simulation.stet runs
-the nodes over src/network.stet. NOTES.md has the decisions that the spec left open.
+the nodes over src/network.stet. src/truth.stet and the two `_terms` files define the words that the
+claims use, and aren't built into the program. NOTES.md has the decisions that the spec left open.
 
 ## What's proved, and what's tested
 
-Proved, whatever packets a node gets and in whatever order:
-- A depot never loses a pointer, even in a crash, and replaces one only by a higher move count.
-- The move counts on a chase's trail rise strictly. When a depot works out a chase's next hop, it's
-  to the depot that its pointer names, and that pointer is added to the trail.
+Proved of a whole run, for any scenario, however packets are lost, repeated or delayed and whichever
+depots crash:
+- Every pointer that a depot has, and every hop on a chase's trail, names a depot that the truck
+  really was at after that move. No pointer is lost, or replaced but by a higher move count.
+- No instruction vanishes. Each one that has been sent is on its own truck's screen, or is still
+  kept at its first depot or by the manager who's waiting for that depot to restart.
+- The report's waiting list has just the instructions that have been sent and aren't on the screen.
+  Printing that list is only tested.
+- A screen has only what the scenario sent to that truck, word for word and once each. A depot hears
+  that an instruction was delivered only if it's on that screen.
+- A depot that's down does nothing with a packet or a timer, and restarting one that's up does
+  nothing.
+
+Proved of each node, whatever packets it gets and in whatever order:
+- The move counts on a chase's trail rise strictly. A depot sends a chase only where its pointer
+  leads: to the truck if that's here, or else to the depot that it names, with that pointer added to
+  the trail that the chase came with. That holds for repeated tries too.
+- A chase that arrives is sent on if the depot's pointer says that the truck is here, or is newer
+  than the trail. Otherwise the depot reports a search. Only a chase that has already come by the
+  same pointer is dropped.
+- A receipt sends a shortcut to every other depot on the trail, however long that is.
+- A depot begins a chase when it's given an instruction, when the latest chase's timer goes off and
+  when it restarts. Each one sets a timer for the next, of at most an hour.
 - An instruction that reaches its truck is put on the screen exactly once, and no other truck's ever
   is. A truck answers an offer with a receipt only for what's on its screen.
-- The depot that a manager gave an instruction to keeps it until it gets a receipt or a shortcut
-  for that instruction.
 
-Only tested, by examples and by random maps, journeys and faults:
-- Every pointer names a depot that the truck really was at after that move.
-- An instruction that hasn't been shown is reported as waiting.
+The proofs start from the scenario as it was read, and go by the moves that the trucks made. They
+don't say that a run ends, or that it can't panic. Indexes and sums are checked as it runs.
+
+Only tested, by examples, by random storms on up to 40 depots, and against a plain model of runs
+without faults:
 - Once the network is sound, an instruction gets through if its first depot and its truck's are up,
-  whichever others are down.
-- Sending the hops, shortcuts, searches and retries, the simulated network, reading scenarios and
-  the wording of the report.
+  whichever others are down. No proof says that anything is ever delivered.
+- Whom a search asks, how it widens and which lead it follows, and that a shortcut which arrives is
+  taken.
+- The number of tries, the exact waits between tries and chases, and a truck's hellos and goodbyes.
+- That moves, crashes, faults, packets and timers happen when they should, and the network's rates.
+- Reading scenarios, and the report's lines, including that it has one SHOWS line for each showing.
 
 A week of 400 depots, 500 trucks and 10,000 instructions (test/large.sh) takes about a second and
 100 MB. Every event is kept for the report, so memory grows with the length of a run.
