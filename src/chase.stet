@@ -9,7 +9,11 @@ pub data ChaseId { instruction: InstructionId, attempt: Int }
 
 pub data Chase { instruction: Instruction, attempt: Int, trail: Trail }
 
-pub fn Chase.id(self) -> ChaseId { ChaseId { instruction: @instruction.id, attempt: @attempt } }
+pub fn Chase.id(self) -> ChaseId {
+  claim result.instruction == @instruction.id and result.attempt == @attempt
+
+  ChaseId { instruction: @instruction.id, attempt: @attempt }
+}
 
 // Where a chase began, and each pointer that it has followed since.
 pub type Trail { pub readonly origin: DepotId, pub readonly hops: List<Pointer> }
@@ -22,7 +26,11 @@ pub type Trail { pub readonly origin: DepotId, pub readonly hops: List<Pointer> 
   // has made moves.
   claim every at, hop in @hops { at <= hop.moves - @hops[0].moves }
 
-pub fn Trail.new(origin: DepotId) -> Trail { Trail { origin, hops: [] } }
+pub fn Trail.new(origin: DepotId) -> Trail {
+  claim result.origin == origin and result.hops.is_empty()
+
+  Trail { origin, hops: [] }
+}
 
 // The depot that the trail leads to.
 pub fn Trail.end(self) -> DepotId { @hops.last()?.depot else @origin }

@@ -23,7 +23,11 @@ pub spec fn only_advances(before: Pointers, after: Pointers) -> Bool {
 
 pub fn Pointers.new() -> Pointers { Pointers { by_truck: Map() } }
 
-pub fn Pointers.get(self, truck: TruckId) -> Pointer? { @by_truck.get(truck) }
+pub fn Pointers.get(self, truck: TruckId) -> Pointer? {
+  claim result == @by_truck.get(truck)
+
+  @by_truck.get(truck)
+}
 
 // Keeps the pointer if it's news, and returns whether it was.
 pub fn Pointers.learn(edit self, truck: TruckId, pointer: Pointer) -> ignorable Bool {
