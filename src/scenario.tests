@@ -62,6 +62,11 @@ test "a map in two pieces is refused" {
   expect complaint("road A B\nroad C D") == "no roads lead from A to C"
 }
 
+test "a comment after a road isn't read as more depots" {
+  expect complaint("road York Leeds  # the north\nroad Derby Stoke  # the south")
+    == "line 1: a comment needs a line of its own, and a depot's name can't begin with #"
+}
+
 test "damaged text is read or refused, with no panic" (position: u16, new_byte: u8?) {
   var input = copy every_form.bytes
   index = Int(position) % input.size
