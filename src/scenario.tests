@@ -67,6 +67,16 @@ test "a comment after a road isn't read as more depots" {
     == "line 1: a comment needs a line of its own, and a depot's name can't begin with #"
 }
 
+test "a comment after any line is refused, or else changes nothing" (remark: Text) {
+  lines = every_form.lines()
+  at = each(0..lines.size)
+
+  // A line break would end the comment, and a tell's text runs to the last quote on its line.
+  comment = each(" #", "\t# ") + remark.split_in(ascii_set("\r\n\"")).join(" ")
+  text = List.filled_by(lines.size, n => lines[n] + if n == at { comment } else { "" }).join("\n")
+  expect complaint(text) is not none or parse(text) == parse(every_form)
+}
+
 test "damaged text is read or refused, with no panic" (position: u16, new_byte: u8?) {
   var input = copy every_form.bytes
   index = Int(position) % input.size
