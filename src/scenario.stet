@@ -61,7 +61,7 @@ fn Scenario.add_line(edit self, line: Str) {
   match (head.words().list(), after_quote) {
     (["road", _, _, ..], none) => {
       var stops = List<DepotId>()
-      for name in head.words().list()[1..] { stops.push(DepotId(@depots.add(name))) }
+      for name in head.words().list()[1..] { stops.push(@declare_depot(name)) }
       @roads.lay(stops)
     }
     (["road", ..], _) => fail mistake("expected: road DEPOT DEPOT...")
@@ -128,6 +128,15 @@ fn parse_delay(low: Str, high: Str) -> Fault {
     (some(shortest), some(longest)) if shortest <= longest => :delay(shortest, longest)
     else => fail mistake("expected whole seconds, the shorter first, such as 1s to 30s")
   }
+}
+
+// A road takes any number of names, so it would otherwise take a comment's words for depots.
+fn Scenario.declare_depot(edit self, name: Str) -> DepotId {
+  if name.starts_with("#") {
+    fail mistake("a comment needs a line of its own, and a depot's name can't begin with #")
+  }
+
+  DepotId(@depots.add(name))
 }
 
 fn Scenario.depot(self, name: Str) -> DepotId {
