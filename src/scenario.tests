@@ -77,6 +77,11 @@ test "a comment after any line is refused, or else changes nothing" (remark: Tex
   expect complaint(text) is not none or parse(text) == parse(every_form)
 }
 
+test "a file whose lines end in CR alone isn't taken for one long comment" {
+  scenario = parse("# Monday\rroad A B\rtruck T at A\r1:00 tell T via B \"Stop\"\r")
+  expect scenario.instructions.map(instruction => copy instruction.text) == ["Stop"]
+}
+
 test "damaged text is read or refused, with no panic" (position: u16, new_byte: u8?) {
   var input = copy every_form.bytes
   index = Int(position) % input.size
