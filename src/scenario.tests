@@ -1,3 +1,4 @@
+import random
 import ./samples { depots, van }
 
 const every_form = """
@@ -80,6 +81,20 @@ test "a comment after any line is refused, or else changes nothing" (remark: Tex
 test "a file whose lines end in CR alone isn't taken for one long comment" {
   scenario = parse("# Monday\rroad A B\rtruck T at A\r1:00 tell T via B \"Stop\"\r")
   expect scenario.instructions.map(instruction => copy instruction.text) == ["Stop"]
+}
+
+const line_endings: List<Text> = ["\n", "\r\n", "\r"]
+
+test "a scenario means the same however each of its lines ends" (seed: u64) {
+  var rng = random.new(seed), text = ""
+  for line in every_form.lines() { text += line + line_endings[rng.below(line_endings.size)] }
+  expect parse(text) == parse(every_form)
+}
+
+test "a mistake has the same line number however the lines end" {
+  ending = line_endings[each(0..line_endings.size)]
+  expect complaint(["road A B", "", "road C"].join(ending))
+    == "line 3: expected: road DEPOT DEPOT..."
 }
 
 test "damaged text is read or refused, with no panic" (position: u16, new_byte: u8?) {
