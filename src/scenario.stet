@@ -47,7 +47,8 @@ fn mistake(message: Str) -> Mistake { Mistake { message } }
 
 pub fn parse(text: Str) -> Scenario {
   var scenario = Scenario {}
-  for index, line in text.lines() {
+  with_lf_endings = text.replace("\r\n", "\n").replace("\r", "\n")
+  for index, line in with_lf_endings.lines() {
     if line.is_blank() or line.trim().starts_with("#") { continue }
     scenario.add_line(line.trim()) catch e { fail mistake("line {index + 1}: {e.message}") }
   }
