@@ -100,6 +100,9 @@ depots crash:
   nothing.
 
 Proved of each node, whatever packets it gets and in whatever order:
+- A truck that moves sends its old depot a goodbye that says where it went, and its new one a hello.
+- A depot takes the pointer in each hello, goodbye, receipt, lead or shortcut that reaches it,
+  unless it has one that's as new.
 - The move counts on a chase's trail rise strictly. A depot sends a chase only where its pointer
   leads: to the truck if that's here, or else to the depot that it names, with that pointer added to
   the trail that the chase came with. That holds for repeated tries too.
@@ -110,7 +113,8 @@ Proved of each node, whatever packets it gets and in whatever order:
 - A depot begins a chase when it's given an instruction, when the latest chase's timer goes off and
   when it restarts. Each one sets a timer for the next, of at most an hour.
 - An instruction that reaches its truck is put on the screen exactly once, and no other truck's ever
-  is. A truck answers an offer with a receipt only for what's on its screen.
+  is. The truck answers each copy with a receipt that has its whole trail, and signs only for what's
+  on its screen.
 
 The proofs start from the scenario as it was read, and go by the moves that the trucks made. They
 don't say that a run ends, or that it can't panic. Indexes and sums are checked as it runs.
@@ -119,9 +123,9 @@ Only tested, by examples, by random storms on up to 40 depots, and against a pla
 without faults:
 - Once the network is sound, an instruction gets through if its first depot and its truck's are up,
   whichever others are down. No proof says that anything is ever delivered.
-- Whom a search asks, how it widens and which lead it follows, and that a shortcut which arrives is
-  taken.
-- The number of tries, the exact waits between tries and chases, and a truck's hellos and goodbyes.
+- Whom a search asks, how it widens and who answers it.
+- The number of tries, the exact waits between tries and chases, and a truck's repeated hellos.
+- That a truck hears only the depot that it's at.
 - That moves, crashes, faults, packets and timers happen when they should, and the network's rates.
 - Reading scenarios, and the report's lines, including that it has one SHOWS line for each showing.
 

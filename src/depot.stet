@@ -124,6 +124,11 @@ pub fn Depot.hear_truck(edit self, truck: TruckId, message: Uplink) -> List<Effe
 
   claim sends_no_chase(result)
 
+  // A depot remembers what a truck tells it of where it is, or of where it went next.
+  claim if message is :hello(news) | :goodbye(news) | :receipt(_, _, news) {
+    @pointers.has_caught_up(truck, news)
+  }
+
   // A delivery sends a shortcut to every other depot on the trail, however long that is.
   claim if message is :receipt(_, chase, here) {
     every depot: DepotId {
@@ -162,6 +167,12 @@ pub fn Depot.hear_depot(edit self, from: DepotId, message: Crosslink) -> List<Ef
   // An instruction stays in the outbox unless this is news of its delivery.
   claim every id, _ in old @outbox {
     @outbox.has(id) or (message is :shortcut(delivery) and delivery.chase.instruction == id)
+  }
+
+  // A lead or a shortcut is taken, unless this depot already knows as much.
+  claim if message is :lead(_, truck, news) { @pointers.has_caught_up(truck, news) }
+  claim if message is :shortcut(delivery) {
+    @pointers.has_caught_up(delivery.truck, delivery.caught_at)
   }
 
   // A chase that arrives goes on with the trail that it came with, unless it's a repeat.

@@ -29,6 +29,11 @@ pub fn Pointers.get(self, truck: TruckId) -> Pointer? {
   @by_truck.get(truck)
 }
 
+// The truck's pointer is at least as new as this one.
+pub spec fn Pointers.has_caught_up(self, truck: TruckId, news: Pointer) -> Bool {
+  @by_truck.get(truck) is some(known) and known.moves >= news.moves
+}
+
 // Keeps the pointer if it's news, and returns whether it was.
 pub fn Pointers.learn(edit self, truck: TruckId, pointer: Pointer) -> ignorable Bool {
   // News is never turned away, in whatever order it comes.

@@ -57,6 +57,10 @@ pub fn Truck.move_to(edit self, next: DepotId) -> List<Effect> {
   // Each move gets a count of its own, even if it's back to an earlier depot.
   claim @position.depot == next and @position.moves == old @position.moves + 1
 
+  // The depot that it leaves is told where it went, and the new one that it has come.
+  claim result.has(:send(:up(@id, old @position.depot, :goodbye(@position))))
+  claim result.has(:send(:up(@id, next, :hello(@position))))
+
   left = @position.depot
   @position = Pointer { depot: next, moves: @position.moves + 1 }
   @journey = proof_only(@journey + [next])
@@ -69,6 +73,11 @@ pub fn Truck.receive(edit self, message: Downlink) -> List<Effect> {
   // An instruction that catches up with its truck is on the screen afterward.
   claim if message is :offer(_, chase) and chase.instruction.truck == @id {
     is_on(@screen, chase.instruction.id)
+  }
+
+  // It signs for every copy, with the whole trail that the shortcuts have to go back along.
+  claim if message is :offer(ticket, chase) and chase.instruction.truck == @id {
+    result.has(:send(:up(@id, @position.depot, :receipt(ticket, chase, @position))))
   }
 
   // The truck signs only for what's on its screen.
