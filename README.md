@@ -105,7 +105,8 @@ Proved of each node, whatever packets it gets and in whatever order:
   unless it has one that's as new.
 - The move counts on a chase's trail rise strictly. A depot sends a chase only where its pointer
   leads: to the truck if that's here, or else to the depot that it names, with that pointer added to
-  the trail that the chase came with. That holds for repeated tries too.
+  the trail that the chase came with. That holds for repeated tries too. If a lost or late answer
+  splits a chase, each copy has a trail of its own.
 - A chase that arrives is sent on if the depot's pointer says that the truck is here, or is newer
   than the trail. Otherwise the depot reports a search. Only a chase that has already come by the
   same pointer is dropped.
@@ -130,4 +131,5 @@ without faults:
 - Reading scenarios, and the report's lines, including that it has one SHOWS line for each showing.
 
 A week of 400 depots, 500 trucks and 10,000 instructions (test/large.sh) takes about a second and
-100 MB. Every event is kept for the report, so memory grows with the length of a run.
+100 MB, or ten seconds and 630 MB if packets take one to two minutes. Every event is kept for the
+report, so memory grows with the length of a run.
