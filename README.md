@@ -72,10 +72,11 @@ and 3 if the report couldn't be written.
 | `8:00 delay 1s to 30s` | From now on, a packet takes this long, so it may overtake others. It starts at 1s. |
 
 A name is one word, and has to be declared above its first use. A time is H:MM or H:MM:SS, and the
-next morning is 33:00. Timed lines can be in any order. A line that begins with `#` is a comment.
-A comment needs a line of its own, and a depot's name can't begin with `#`. An instruction's text
-runs from the first quote on its line to the last, so it can have quotes inside it. A line ends with
-LF, CR LF or CR.
+next morning is 33:00. Timed lines can be in any order. An instruction's text runs from the first
+quote on its line to the last, so it can have quotes inside it.
+
+A line that begins with `#` is a comment. A comment needs a line of its own, and a depot's name
+can't begin with `#`. A line ends with LF, CR LF or CR.
 
 ## The code
 
