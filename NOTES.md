@@ -1,35 +1,38 @@
 # Notes
 
 ## Open questions about the spec
-- **What does a crash destroy?** Here a depot's pointers and its unconfirmed instructions are on
-  disk, and survive. It loses the chases that were passing through, and misses every move while it's
-  down. If a crash wiped pointers too, a late shortcut could put an older one in place of a newer.
-- **Do instructions have to be shown in the order that they were sent?** The spec doesn't ask for
-  that, so a later one may overtake an earlier one.
-- **What is "nearby"?** Here it's counted in roads. Roads only decide whom a search asks: any depot
-  can send straight to any other, which is what makes a shortcut short.
-- **Should an instruction go around a cut?** Here it doesn't. If its trail runs A > B > C and only B
-  and C are cut off from each other, it waits for a mend or a move, though A could reach C. A
-  shortcut can cause this too, by replacing a trail that works with a link that's later cut. A stuck
-  depot could hand the chase to another, but that hop wouldn't raise the move count.
-- **Should a depot wait longer on a slow network?** Here it always waits 10 seconds, so with a delay
-  of 5s or more every answer is late. A search may then give up just before its lead comes, and the
-  instruction waits for the next chase. A depot could instead fit its wait to the delays it sees.
-- **Do the rising move counts apply to each copy of a chase, or to all of them together?** Here it's
-  each copy. When an answer is lost or late, a depot may send a second copy along a newer pointer.
-  The report lists both under one chase, so a line for move 2 can come after one for move 3. It
-  could instead list each copy apart.
+- **Should an instruction that comes too late still replace a withdrawal?** Here it does, as the
+  rule is "even if that was dropped". So if "Use gate 4" is shown and then withdrawn, and a late
+  "Use gate 9" overtakes the withdrawal, the truck drops both and the driver is left with gate 4.
 
 ## Rules that must always hold
 1. A depot's pointer to a truck is replaced only by one with a higher move count.
 2. Each copy of a chase follows strictly rising move counts, even when the truck revisits a depot.
-3. A truck shows each instruction once, however many copies catch up with it, and never shows
-   another truck's.
-4. No instruction vanishes: it's shown, or it's reported as still waiting.
+3. A truck shows or drops each instruction once, however many copies catch up with it, and never
+   shows another truck's.
+4. No instruction vanishes: each that's sent is reported as exactly one of shown, dropped or still
+   waiting, and each reason for a drop is true.
 5. A pointer never lies: the truck really was at that depot after that move.
-6. Once the faults stop, every instruction gets through.
+6. Once the faults stop, every instruction gets through to its truck, unless its deadline has passed
+   or its first depot has been handed a newer one on its subject.
+7. A truck never shows an instruction after its deadline, or after a newer one on its subject has
+   reached it.
+8. What a depot hears, delivered or dropped, is what the truck really did.
+9. A first depot begins no chase for an instruction after its deadline, or once it has been handed a
+   newer one on that subject, even after a crash.
 
 ## Other rules that a user would notice
+- A depot's pointers and the instructions that it was handed survive a crash. It loses the chases
+  that were passing through, and misses every move while it's down.
+- "Nearby" is counted in roads. Roads only decide whom a search asks: any depot can send straight to
+  any other.
+- Nothing goes around a cut. If a trail runs A > B > C and only B and C are cut off from each other,
+  the instruction waits for a mend or a move. A shortcut can lead to such a link too.
+- A depot waits 10 seconds for an answer, however slow the network is. With a delay of 5s or more a
+  search may give up just before its lead comes, and the instruction waits for the next chase.
+- Move counts rise for each copy of a chase. A lost or late answer can split one, and the report
+  lists its copies together, so a line for move 2 can come after one for move 3.
+- Instructions that share no subject may overtake each other.
 - A move takes no time. The truck says goodbye to its old depot once, which may be lost, and hello
   to its new one every minute until it's answered.
 - A move to the depot that the truck is already at counts as a move.
@@ -38,11 +41,20 @@
   takes 10 seconds, and the chase then follows the newest pointer that has come in.
 - A chase ends once a search has asked every depot in vain. The instruction's first depot begins a
   new one after 5, 10, 20 and 40 minutes, then every hour and whenever it restarts, until it hears
-  of a delivery.
-- News of a delivery stops new chases, but not one that a depot is still holding. That may try
-  again, search and give up after the instruction was shown.
+  of a delivery or a drop, or rule 9 stops it.
+- Such news stops new chases, but not one that a depot is still holding. That may try again, search
+  and give up after the instruction was shown or dropped.
+- An instruction that's replaced at its first depot counts as dropped even while a chase for it is
+  under way. So a longer run may report it as shown, or as dropped for the truck's own reason.
 - A change to the network applies to the packets sent from then on, and not to those on their way.
-- An instruction that's sent via a depot that's down is handed in when that depot restarts.
+- An instruction that's sent via a depot that's down is handed in when that depot restarts, and
+  replaces nothing there until then. Several are handed in oldest first, so each that's in time gets
+  one chase. One that's handed in too late gets none, but still replaces the older ones.
+- If a newer instruction is handed in during an older one's deadline second, the older is
+  `replaced`. A second later, it's `too late`.
+- A deadline isn't a step, so it doesn't make a run longer.
+- Withdrawals are checked once every line has been read, even those after `--until`. So any other
+  mistake on a line is reported first.
 - Each `tell` line is its own instruction, even if its text is the same as another's. They're
   numbered and reported in the file's order, and those after `--until` are left out.
 - An instruction stops counting as waiting when it's shown, even if its first depot hasn't heard.
