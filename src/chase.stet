@@ -2,7 +2,14 @@
 import ./ids { DepotId, InstructionId, TruckId }
 import ./pointers { Pointer }
 
-pub data Instruction { id: InstructionId, truck: TruckId, text: Text }
+pub data Instruction {
+  id: InstructionId,
+  truck: TruckId,
+  sent_at: Duration,  // The time on its line, though it may be handed in later.
+  text: Text,
+  subject: Text? = none,
+  deadline: Duration? = none,
+}
 
 // An instruction may need several chases. Their attempts are numbered from 1.
 pub data ChaseId { instruction: InstructionId, attempt: Int }

@@ -87,3 +87,16 @@ test "each kind of bad input has its message and exit code" with scenarios {
       == CommandResult { exit_code: 2, stderr: "follow: --until takes a time, such as 9:30\n" }
   })
 }
+
+test "a deadline can be at its line's time, but not before it" with scenarios {
+  input = """
+    road A B
+    truck T at A
+    8:00 tell T via A by 8:00 "Start"
+    9:00 tell T via A by 8:59:59 "Use gate 4"
+    """
+  stderr = "follow: line 4: the deadline is before the line's own time\n"
+  with_tool(() => {
+    expect run_command("", input: input) == CommandResult { exit_code: 1, stderr }
+  })
+}

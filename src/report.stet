@@ -83,7 +83,11 @@ fn sent_by(scenario: Scenario, end: Duration) -> List<Sent> {
 }
 
 fn title(scenario: Scenario, instruction: Instruction) -> Text {
-  "#{Int(instruction.id) + 1} \"{instruction.text}\" for {scenario.truck_name(instruction.truck)}"
+  truck = scenario.truck_name(instruction.truck)
+  var words = "#{Int(instruction.id) + 1} \"{instruction.text}\" for {truck}"
+  if instruction.subject is some(subject) { words += " about {subject}" }
+  if instruction.deadline is some(deadline) { words += " by {times.format(deadline)}" }
+  words
 }
 
 fn chase_lines(scenario: Scenario, instruction: Instruction, history: [Entry]) -> List<Text> {

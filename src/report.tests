@@ -88,3 +88,14 @@ test "a chase is given in full if it differs from the last in only a move count"
   expect text.contains("  Chase 2\n    03:05:00  A forwards it to B (move 3)\n")
   expect text.contains("  Chase 3 went the same way, from 03:15:00\n")
 }
+
+test "a title has just the parts that were given" {
+  (terms, printed) = each(
+    ("about gate", "about gate"),
+    ("by 34:30", "by 34:30:00"),
+    ("about gate by 1:30", "about gate by 01:30:00"),
+  )
+  text = report_of(["road A B", "truck T at A", "1:00 tell T via A {terms} \"Stop\""], 1h)
+  expect text.starts_with("#1 \"Stop\" for T {printed}, sent via A at 01:00:00\n")
+  expect text.contains("\n  #1 \"Stop\" for T {printed}: kept at A, and T is at A\n")
+}

@@ -18,7 +18,7 @@ pub fn trail(origin: Int, hops: [Pointer]) -> Trail {
 }
 
 pub fn instruction(id: Int) -> Instruction {
-  Instruction { id: InstructionId(id), truck: van, text: "Collect load {id}" }
+  Instruction { id: InstructionId(id), truck: van, sent_at: 0s, text: "Collect load {id}" }
 }
 
 // The first chase of instruction 0.

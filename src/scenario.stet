@@ -75,20 +75,21 @@ fn Scenario.add_line(edit self, line: Str) {
     (words, _) => {
       at = times.parse(words.first() else "")
         else fail mistake("expected road, truck or a time such as 9:30")
-      action = @parse_action(words[1..], after_quote)
+      action = @parse_action(at, words[1..], after_quote)
       if action is :tell(_, instruction) { @instructions.push(instruction) }
       @steps.push(Step { at, action })
     }
   }
 }
 
-fn Scenario.parse_action(self, words: [Str], after_quote: Str?) -> Action {
+fn Scenario.parse_action(self, at: Duration, words: [Str], after_quote: Str?) -> Action {
   match (words, after_quote) {
     (["move", truck, "to", depot], none) => :move(@truck(truck), @depot(depot))
-    (["tell", truck, "via", depot], some(quoted)) => {
+    (["tell", truck, "via", depot, ..], some(quoted)) => {
+      (subject, deadline) = parse_terms(at, words[4..])
       text = quoted.strip_suffix("\"") else fail mistake("the line has to end with a quote")
-      id = InstructionId(@instructions.size)
-      :tell(@depot(depot), Instruction { id, truck: @truck(truck), text })
+      (id, via) = (InstructionId(@instructions.size), @depot(depot))
+      :tell(via, Instruction { id, truck: @truck(truck), sent_at: at, text, subject, deadline })
     }
     (["crash", depot], none) => :crash(@depot(depot))
     (["restart", depot], none) => :restart(@depot(depot))
@@ -97,13 +98,32 @@ fn Scenario.parse_action(self, words: [Str], after_quote: Str?) -> Action {
     (["lose", percent], none) => :fault(:loss(parse_percent(percent)))
     (["duplicate", percent], none) => :fault(:duplicates(parse_percent(percent)))
     (["delay", shortest, "to", longest], none) => :fault(parse_delay(shortest, longest))
-    else => fail mistake("after the time, expected: {usage(words.first() else "")}")
+    else => fail misuse(words.first() else "")
   }
 }
 
+// Reads the subject and the deadline that may come before a tell's text.
+fn parse_terms(at: Duration, words: [Str]) -> (Text?, Duration?) {
+  match words {
+    [] => (none, none)
+    ["about", subject] => (subject, none)
+    ["by", time] => (none, parse_deadline(at, time))
+    ["about", subject, "by", time] => (subject, parse_deadline(at, time))
+    else => fail misuse("tell")
+  }
+}
+
+fn parse_deadline(at: Duration, word: Str) -> Duration {
+  deadline = times.parse(word) else fail mistake("expected a time such as 9:30, but found {word}")
+  if deadline < at { fail mistake("the deadline is before the line's own time") }
+  deadline
+}
+
+fn misuse(verb: Str) -> Mistake { mistake("after the time, expected: {usage(verb)}") }
+
 table usage(verb: Str) -> Str {
   "move"      => "move TRUCK to DEPOT"
-  "tell"      => "tell TRUCK via DEPOT \"TEXT\""
+  "tell"      => "tell TRUCK via DEPOT [about SUBJECT] [by TIME] \"TEXT\""
   "crash"     => "crash DEPOT"
   "restart"   => "restart DEPOT"
   "cut"       => "cut DEPOT DEPOT"

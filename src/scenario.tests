@@ -16,6 +16,7 @@ const every_form = """
   3:00 lose 100%
   3:00 duplicate 5%
   3:00 delay 0s to 9s
+  4:00 tell T7 via Hull about gate by 4:30 "Use gate 4"
   """
 
 test "every form of line is read" {
@@ -30,6 +31,7 @@ test "every form of line is read" {
     :tell(york, Instruction {
       id: InstructionId(0),
       truck: van,
+      sent_at: 1h + 30s,
       text: `Use gate #2, marked "Goods"`,
     }),
     :crash(leeds),
@@ -39,7 +41,27 @@ test "every form of line is read" {
     :fault(:loss(100)),
     :fault(:duplicates(5)),
     :fault(:delay(0s, 9s)),
+    :tell(hull, Instruction {
+      id: InstructionId(1),
+      truck: van,
+      sent_at: 4h,
+      text: "Use gate 4",
+      subject: "gate",
+      deadline: 4h + 30m,
+    }),
   ]
+}
+
+test "any word can be a subject" {
+  word = each("Gate", "by", "about", "2:00", "#4")
+  told = parse("road A B\ntruck T at A\n1:00 tell T via A about {word} \"by 3:00\"").instructions[0]
+  expect told.subject == word and told.deadline is none
+}
+
+test "a subject is one word, and comes before the deadline" {
+  terms = each("about", "by", "about the gate", "by 2:00 about gate", "about a about b", "soon")
+  expect complaint("road A B\ntruck T at A\n1:00 tell T via A {terms} \"Stop\"")
+    == `line 3: after the time, expected: tell TRUCK via DEPOT [about SUBJECT] [by TIME] "TEXT"`
 }
 
 test "a mistake is reported with its line" {
@@ -53,6 +75,8 @@ test "a mistake is reported with its line" {
     ("1:00 move U to A", "no truck above is called U"),
     ("1:00 move T B", "after the time, expected: move TRUCK to DEPOT"),
     (`1:00 tell T via A "Stop`, "the line has to end with a quote"),
+    (`1:00 tell T via A by noon "Stop"`, "expected a time such as 9:30, but found noon"),
+    (`1:00 tell T via A about a by 0:59:59 "Stop"`, "the deadline is before the line's own time"),
     ("1:00 lose 101%", "expected 0% to 100%, but found 101%"),
     ("1:00 delay 5s to 1s", "expected whole seconds, the shorter first, such as 1s to 30s"),
   )
