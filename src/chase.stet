@@ -11,6 +11,15 @@ pub data Instruction {
   deadline: Duration? = none,
 }
 
+// A deadline's own second is still in time.
+pub fn Instruction.is_late(self, now: Duration) -> Bool {
+  @deadline is some(deadline) and now > deadline
+}
+
+// What became of an instruction.
+pub type Outcome = shown | dropped(Reason)
+pub type Reason = | too_late
+
 // An instruction may need several chases. Their attempts are numbered from 1.
 pub data ChaseId { instruction: InstructionId, attempt: Int }
 

@@ -1,7 +1,7 @@
 // The rules that a depot follows.
 part depot_terms
 
-import ./chase { Chase, ChaseId, Instruction, Trail }
+import ./chase { Chase, ChaseId, Instruction, Outcome, Trail }
 import ./ids { DepotId, InstructionId, TruckId }
 import ./pointers { Pointer, Pointers, only_advances }
 import ./protocol { Crosslink, Delivery, Effect, Event, Packet, Ticket, Uplink }
@@ -41,8 +41,8 @@ pub type Depot {
 }
   // Whatever happens to a depot, a pointer is replaced only by one with a higher move count.
   claim every method { only_advances(old @pointers, @pointers) }
-  // Only news of a delivery takes an instruction out of the outbox. The methods that handle such
-  // news have claims of their own.
+  // Only news of a delivery or a drop takes an instruction out of the outbox. The methods that
+  // handle such news have claims of their own.
   claim every method except [hear_truck, hear_depot, send_shortcuts, take_shortcut] {
     every id, _ in old @outbox { @outbox.has(id) }
   }
@@ -57,7 +57,7 @@ pub type Depot {
 
 pub fn Depot.new(id: DepotId, roads: Frozen<Roads>) -> Depot { Depot { id, roads } }
 
-// Takes an instruction from a manager. This depot chases it until it hears that it was shown.
+// Takes an instruction from a manager. This depot chases it until it hears what the truck did.
 pub fn Depot.submit(edit self, instruction: Instruction) -> List<Effect> {
   claim every truth: Truth {
     if truth.is_genuine(instruction) { stays_true(truth, old self, self, result) }
@@ -119,24 +119,25 @@ pub fn Depot.hear_truck(edit self, truck: TruckId, message: Uplink) -> List<Effe
 
   // An instruction stays in the outbox unless this is its receipt.
   claim every id, _ in old @outbox {
-    @outbox.has(id) or (message is :receipt(_, chase, _) and chase.instruction.id == id)
+    @outbox.has(id) or (message is :receipt(_, chase, _, _) and chase.instruction.id == id)
   }
 
   claim sends_no_chase(result)
 
   // A depot remembers what a truck tells it of where it is, or of where it went next.
-  claim if message is :hello(news) | :goodbye(news) | :receipt(_, _, news) {
+  claim if message is :hello(news) | :goodbye(news) | :receipt(_, _, news, _) {
     @pointers.has_caught_up(truck, news)
   }
 
-  // A delivery sends a shortcut to every other depot on the trail, however long that is.
-  claim if message is :receipt(_, chase, here) {
+  // A receipt sends a shortcut to every other depot on the trail, however long that is.
+  claim if message is :receipt(_, chase, here, outcome) {
     every depot: DepotId {
       if depot != @id and chase.trail.passes(depot) {
         result.has(:send(:across(@id, depot, :shortcut(Delivery {
           chase: chase.id(),
           truck: chase.instruction.truck,
           caught_at: here,
+          outcome,
         }))))
       }
     }
@@ -151,10 +152,10 @@ pub fn Depot.hear_truck(edit self, truck: TruckId, message: Uplink) -> List<Effe
       @pointers.learn(truck, next)
       []
     }
-    :receipt(ticket, chase, here) => {
+    :receipt(ticket, chase, here, outcome) => {
       _ = @held.swap_remove(ticket)
       @pointers.learn(truck, here)
-      @send_shortcuts(chase, here)
+      @send_shortcuts(chase, here, outcome)
     }
   }
 }
@@ -164,7 +165,7 @@ pub fn Depot.hear_depot(edit self, from: DepotId, message: Crosslink) -> List<Ef
     if truth.fits_crosslink(message) { stays_true(truth, old self, self, result) }
   }
 
-  // An instruction stays in the outbox unless this is news of its delivery.
+  // An instruction stays in the outbox unless this is news of its delivery or its drop.
   claim every id, _ in old @outbox {
     @outbox.has(id) or (message is :shortcut(delivery) and delivery.chase.instruction == id)
   }
@@ -322,8 +323,13 @@ fn Depot.take_over(edit self, chase: Chase) -> List<Effect> {
 }
 
 // Each depot is told directly, so one that has crashed doesn't keep the news from those before it.
-fn Depot.send_shortcuts(edit self, chase: Chase, caught_at: Pointer) -> List<Effect> {
-  delivery = Delivery { chase: chase.id(), truck: chase.instruction.truck, caught_at }
+fn Depot.send_shortcuts(
+  edit self,
+  chase: Chase,
+  caught_at: Pointer,
+  outcome: Outcome,
+) -> List<Effect> {
+  delivery = Delivery { chase: chase.id(), truck: chase.instruction.truck, caught_at, outcome }
   others = chase.trail.way_back().filter(depot => depot != @id)
   @take_shortcut(delivery) + others.map(depot => @tell(depot, :shortcut(delivery)))
 }
@@ -335,7 +341,7 @@ fn Depot.take_shortcut(edit self, delivery: Delivery) -> List<Effect> {
   }
 
   if @outbox.swap_remove(delivery.chase.instruction) is not none {
-    effects.push(:note(delivery.chase, @id, :confirmed))
+    effects.push(:note(delivery.chase, @id, :confirmed(delivery.outcome)))
   }
 
   effects

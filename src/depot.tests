@@ -75,15 +75,15 @@ test "a delivery sends a shortcut to each depot on the trail" {
   var depot = depot_knowing(pointer(1, 3))
   chase = chase_along(0, [pointer(3, 1), pointer(2, 2), pointer(1, 3)])
   shortcut: Crosslink =
-    :shortcut(Delivery { chase: chase.id(), truck: van, caught_at: pointer(1, 3) })
-  expect packets(depot.hear_truck(van, :receipt(first_ticket, chase, pointer(1, 3))))
+    :shortcut(Delivery { chase: chase.id(), truck: van, caught_at: pointer(1, 3), outcome: :shown })
+  expect packets(depot.hear_truck(van, :receipt(first_ticket, chase, pointer(1, 3), :shown)))
     == [2, 3, 0].map(to => Packet.across(here, DepotId(to), shortcut))
 }
 
 test "a shortcut is taken only if it's news" {
   var depot = depot_knowing(pointer(2, 4))
   caught_at = pointer(3, each(3, 4, 5))
-  delivery = Delivery { chase: chase_along(0, []).id(), truck: van, caught_at }
+  delivery = Delivery { chase: chase_along(0, []).id(), truck: van, caught_at, outcome: :shown }
   _ = depot.hear_depot(DepotId(3), :shortcut(delivery))
   expect depot.pointers.get(van) == if caught_at.moves == 5 { caught_at } else { pointer(2, 4) }
 }
@@ -129,8 +129,8 @@ test "an instruction is chased again until any of its chases is confirmed" {
   expect depot.confirmation_due(attempt(1))
     .has(:set_timer(10m, :confirmation_due(here, attempt(2))))
 
-  delivery = Delivery { chase: attempt(1), truck: van, caught_at: pointer(2, 2) }
-  expect events(depot.hear_depot(DepotId(2), :shortcut(delivery))) == [:confirmed]
+  delivery = Delivery { chase: attempt(1), truck: van, caught_at: pointer(2, 2), outcome: :shown }
+  expect events(depot.hear_depot(DepotId(2), :shortcut(delivery))) == [:confirmed(:shown)]
   expect depot.confirmation_due(attempt(2)) == []
 }
 

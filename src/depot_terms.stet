@@ -86,11 +86,11 @@ pub spec fn Depot.fits(self, truth: Truth) -> Bool {
 }
 
 // If a depot knew nothing false before a step, it knows and says nothing false after it, and has
-// let go of no instruction that wasn't shown.
+// let go of no instruction that hasn't reached its truck.
 pub spec fn stays_true(truth: Truth, before: Depot, after: Depot, effects: [Effect]) -> Bool {
   if before.fits(truth) {
     after.fits(truth)
       and truth.fits_effects(effects)
-      and every id, _ in before.outbox { after.outbox.has(id) or truth.was_shown(id) }
+      and every id, _ in before.outbox { after.outbox.has(id) or truth.has_arrived(id) }
   }
 }

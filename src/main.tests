@@ -100,3 +100,57 @@ test "a deadline can be at its line's time, but not before it" with scenarios {
     expect run_command("", input: input) == CommandResult { exit_code: 1, stderr }
   })
 }
+
+const lost_receipts = """
+  road A B
+  truck T at A
+  1:00 tell T via A by 1:00:05 "Call the office"
+  1:00 tell T via A by 1:00 "Leave now"
+  1:00:01 lose 100%
+  1:00:02 lose 0%
+  2:00 tell T via A about gate "Use gate 4"
+  2:00 tell T via A about gate "Use gate 9"
+  """
+
+const lost_receipts_report = """
+  #1 "Call the office" for T by 01:00:05, sent via A at 01:00:00
+    Chase 1
+      01:00:00  A offers it to T
+      01:00:01  T SHOWS it. Trail: A
+      01:00:10  A tries again
+      01:00:11  T ignores a copy at A
+      01:00:12  A hears that it was delivered
+
+  #2 "Leave now" for T by 01:00:00, sent via A at 01:00:00
+    Chase 1
+      01:00:00  A offers it to T
+      01:00:01  T DROPS it: too late. Trail: A
+      01:00:10  A tries again
+      01:00:11  T ignores a copy at A
+      01:00:12  A hears that it was dropped
+
+  #3 "Use gate 4" for T about gate, sent via A at 02:00:00
+    Chase 1
+      02:00:00  A offers it to T
+      02:00:01  T SHOWS it. Trail: A
+      02:00:02  A hears that it was delivered
+
+  #4 "Use gate 9" for T about gate, sent via A at 02:00:00
+    Chase 1
+      02:00:00  A offers it to T
+      02:00:01  T SHOWS it. Trail: A
+      02:00:02  A hears that it was delivered
+
+  Dropped:
+    #2 "Leave now" for T by 01:00:00: too late
+
+  At 04:00:00: 4 sent, 3 shown, 1 dropped, 0 still waiting.
+  Packets: 14 sent, 2 lost by the network, 0 duplicated.
+
+  """
+
+test "a depot hears what the truck did with the first copy, from a later one" with scenarios {
+  with_tool(() => {
+    expect run_command("", input: lost_receipts) == CommandResult { stdout: lost_receipts_report }
+  })
+}

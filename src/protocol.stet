@@ -2,7 +2,7 @@
 //
 // A node uses no network or clock itself. It's handed one packet or timer at a time, and returns
 // the effects that it wants. Any packet may be lost, late or repeated.
-import ./chase { Chase, ChaseId, Trail }
+import ./chase { Chase, ChaseId, Outcome, Reason, Trail }
 import ./ids { DepotId, TruckId }
 import ./pointers { Pointer }
 
@@ -13,7 +13,7 @@ pub type Ticket = distinct Int
 pub type Uplink =
   | hello(here: Pointer)
   | goodbye(next: Pointer)
-  | receipt(Ticket, Chase, here: Pointer)
+  | receipt(Ticket, Chase, here: Pointer, Outcome)
 
 // From a depot to a truck, which only hears it while it's connected there.
 pub type Downlink = welcome(moves: Int) | offer(Ticket, Chase)
@@ -26,8 +26,8 @@ pub type Crosslink =
   | lead(Ticket, TruckId, Pointer)
   | shortcut(Delivery)
 
-// Says that a chase caught its truck, and where.
-pub data Delivery { chase: ChaseId, truck: TruckId, caught_at: Pointer }
+// Says that a chase caught its truck, where, and what the truck did when the first copy came.
+pub data Delivery { chase: ChaseId, truck: TruckId, caught_at: Pointer, outcome: Outcome }
 
 pub type Packet =
   | up(from: TruckId, to: DepotId, Uplink)
@@ -50,9 +50,10 @@ pub type Event =
   | got_lead(from: DepotId, Pointer)
   | gave_up
   | shown(Trail)
+  | dropped(Reason, Trail)
   | copy_ignored
   | shortened(Pointer)
-  | confirmed
+  | confirmed(Outcome)
   | lost_in_crash
 
 pub type Effect =

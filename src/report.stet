@@ -1,5 +1,5 @@
 // Tells what became of each instruction, chase by chase.
-import ./chase { Instruction, Trail }
+import ./chase { Instruction, Outcome, Reason, Trail }
 import ./ids { DepotId, InstructionId }
 import ./pointers { Pointer }
 import ./protocol { Event }
@@ -10,6 +10,7 @@ import ./times
 const max_listed_depots = 8
 
 data Sent { at: Duration, via: DepotId, instruction: Instruction }
+data Tally { shown: List<Sent> = [], dropped: List<(Sent, Reason)> = [], waiting: List<Sent> = [] }
 
 pub fn write<E>(scenario: Scenario, simulation: Simulation, print: fn(Str) fails E) {
   proved require simulation.is_run_of(scenario)
@@ -25,7 +26,16 @@ pub fn write<E>(scenario: Scenario, simulation: Simulation, print: fn(Str) fails
     print("")
   }
 
-  waiting = still_waiting(scenario, simulation)
+  Tally { shown, dropped, waiting } = tally(scenario, simulation)
+  if not dropped.is_empty() {
+    print("Dropped:")
+    for (sent, reason) in dropped {
+      print("  {title(scenario, sent.instruction)}: {explain(reason)}")
+    }
+
+    print("")
+  }
+
   if not waiting.is_empty() {
     print("Still waiting:")
     for sent in waiting {
@@ -36,8 +46,9 @@ pub fn write<E>(scenario: Scenario, simulation: Simulation, print: fn(Str) fails
   }
 
   traffic = simulation.network.traffic
+  drops = if dropped.is_empty() { "" } else { "{dropped.size} dropped, " }
   print(
-    "At {times.format(simulation.now)}: {all_sent.size} sent, {all_sent.size - waiting.size} shown, {waiting.size} still waiting."
+    "At {times.format(simulation.now)}: {all_sent.size} sent, {shown.size} shown, {drops}{waiting.size} still waiting."
   )
   print(
     "Packets: {traffic.sent} sent, {traffic.lost} lost by the network, {traffic.duplicated} duplicated."
@@ -49,28 +60,35 @@ spec fn is_sent_by(scenario: Scenario, end: Duration, sent: Sent) -> Bool {
     and scenario.steps.has(Step { at: sent.at, action: :tell(sent.via, sent.instruction) })
 }
 
-fn still_waiting(scenario: Scenario, simulation: Simulation) -> List<Sent> {
+fn tally(scenario: Scenario, simulation: Simulation) -> Tally {
   proved require simulation.is_run_of(scenario)
 
-  // The list has just the instructions that have been sent, and aren't on their truck's screen.
+  // Just the instructions that have been sent and are on their truck's screen count as shown.
   claim every sent: Sent {
-    result.has(sent)
-      == (is_sent_by(scenario, simulation.now, sent)
-        and not simulation.is_on_screen(sent.instruction))
+    result.shown.has(sent)
+      == (is_sent_by(scenario, simulation.now, sent) and simulation.is_on_screen(sent.instruction))
   }
 
-  // Each of them is still kept where it was handed in.
-  claim every sent in result {
+  // Each that's waiting is still kept where it was handed in.
+  claim every sent in result.waiting {
     simulation.sites.get(Int(sent.via)) is some(site) and site.keeps(sent.instruction)
   }
 
-  var waiting = List<Sent>()
+  var lists = Tally {}
   for sent in sent_by(scenario, simulation.now) {
-    truck = simulation.truck(sent.instruction.truck)
-    if not truck.has_shown(sent.instruction.id) { waiting.push(sent) }
+    match fate(simulation, sent) {
+      some(:shown) => lists.shown.push(sent)
+      some(:dropped(reason)) => lists.dropped.push((sent, reason))
+      none => lists.waiting.push(sent)
+    }
   }
 
-  waiting
+  lists
+}
+
+// What an instruction counts as, or none if it's still waiting.
+fn fate(simulation: Simulation, sent: Sent) -> Outcome? {
+  simulation.truck(sent.instruction.truck).outcomes.get(sent.instruction.id)
 }
 
 fn sent_by(scenario: Scenario, end: Duration) -> List<Sent> {
@@ -128,14 +146,23 @@ fn describe(scenario: Scenario, truck: Str, entry: Entry) -> Text {
       "{scenario.depot_name(from)} tells {depot} that {truck} went to {place(scenario, pointer)}"
     :gave_up => "{depot} hears of nothing newer, and gives up"
     :shown(trail) => "{truck} SHOWS it. Trail: {route(scenario, trail)}"
+    :dropped(reason, trail) =>
+      "{truck} DROPS it: {explain(reason)}. Trail: {route(scenario, trail)}"
     :copy_ignored => "{truck} ignores a copy at {depot}"
     :shortened(pointer) => "{depot} takes a shortcut to {place(scenario, pointer)}"
-    :confirmed => "{depot} hears that it was delivered"
+    :confirmed(:shown) => "{depot} hears that it was delivered"
+    :confirmed(:dropped(_)) => "{depot} hears that it was dropped"
     :lost_in_crash => "{depot} crashes, and loses its copy"
   }
 }
 
-// Where an instruction that hasn't been shown is being kept, and where its truck really is.
+fn explain(reason: Reason) -> Text {
+  match reason {
+    :too_late => "too late"
+  }
+}
+
+// Where an instruction that's still waiting is being kept, and where its truck really is.
 fn whereabouts(scenario: Scenario, simulation: Simulation, sent: Sent) -> Text {
   site = simulation.site(sent.via)
   keeper = if site.depot.outbox.has(sent.instruction.id) {
@@ -143,7 +170,7 @@ fn whereabouts(scenario: Scenario, simulation: Simulation, sent: Sent) -> Text {
   } else if site.unsubmitted.has(sent.instruction) {
     "not yet handed to"
   } else {
-    panic("an instruction is kept until it has been shown")
+    panic("an instruction is kept until it has reached its truck")
   }
 
   truck = sent.instruction.truck

@@ -48,7 +48,7 @@ pub type Simulation {
   claim every truck in @trucks {
     every instruction in truck.screen { @truth().is_genuine(instruction) }
   }
-  // The log tells of no delivery that didn't happen.
+  // The log tells of no delivery or drop that didn't happen.
   claim every entry in @log { @truth().fits_event(entry.chase.instruction, entry.event) }
   // No node is swapped for a fresh one, which would get around its own rules.
   claim every method {
@@ -171,7 +171,7 @@ fn Simulation.deliver(edit self, packet: Packet) -> List<Effect> {
       @sites[Int(to)].if_up((edit depot) => depot.hear_depot(from, message))
     :down(from, to, message) => {
       edit truck = @trucks[Int(to)]
-      if truck.position.depot == from { truck.receive(message) } else { [] }
+      if truck.position.depot == from { truck.receive(message, @now) } else { [] }
     }
   }
 }

@@ -156,7 +156,7 @@ test "one delivery shortens the whole of a long trail" {
   expect simulation.sites.all(site => site.depot.pointers.get(van) == pointer(last, last))
 
   // On the longest trail a second chase has begun by then, so see which one brought the news.
-  expect simulation.log.any(entry => entry.event is :confirmed and entry.chase.attempt == 1)
+  expect simulation.log.any(entry => entry.event is :confirmed(:shown) and entry.chase.attempt == 1)
 }
 
 test "a truck doesn't hear an offer from a depot that it has left" {

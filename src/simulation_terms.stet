@@ -18,7 +18,9 @@ spec fn Site.fits(self, truth: Truth) -> Bool {
 spec fn site_stays_true(truth: Truth, before: Site, after: Site, effects: [Effect]) -> Bool {
   if before.fits(truth) {
     after.fits(truth) and truth.fits_effects(effects) and every instruction: Instruction {
-      if before.keeps(instruction) { after.keeps(instruction) or truth.was_shown(instruction.id) }
+      if before.keeps(instruction) {
+        after.keeps(instruction) or truth.has_arrived(instruction.id)
+      }
     }
   }
 }
@@ -32,9 +34,14 @@ pub spec fn Simulation.is_on_screen(self, instruction: Instruction) -> Bool {
   @trucks.get(Int(instruction.truck)) is some(truck) and truck.screen.has(instruction)
 }
 
-// The instruction is on its truck's screen, or is still kept where it was handed in.
+pub spec fn Simulation.has_reached_truck(self, instruction: Instruction) -> Bool {
+  @truth().is_genuine(instruction) and @truth().has_arrived(instruction.id)
+}
+
+// The instruction has reached its truck, or is still kept where it was handed in.
 pub spec fn Simulation.accounts_for(self, via: DepotId, instruction: Instruction) -> Bool {
-  @is_on_screen(instruction) or (@sites.get(Int(via)) is some(site) and site.keeps(instruction))
+  @has_reached_truck(instruction)
+    or (@sites.get(Int(via)) is some(site) and site.keeps(instruction))
 }
 
 // A depot that was down did nothing, and nothing changed.
@@ -56,7 +63,7 @@ spec fn Simulation.awaits(self, step: Step) -> Bool {
   }
 }
 
-// This run has the scenario's instructions, and each that's due by now is shown or still kept.
+// This run has the scenario's instructions, and each that's due by now has arrived or is kept.
 pub spec fn Simulation.is_run_of(self, scenario: Scenario) -> Bool {
   @instructions == scenario.instructions and every step in scenario.steps {
     if step.at <= @now and step.action is :tell(via, instruction) {

@@ -1,8 +1,8 @@
 // The rules that a truck follows.
-import ./chase { Chase, Instruction }
+import ./chase { Chase, Instruction, Outcome }
 import ./ids { DepotId, InstructionId, TruckId }
 import ./pointers { Pointer }
-import ./protocol { Downlink, Effect, Ticket }
+import ./protocol { Downlink, Effect, Event, Ticket }
 
 const hello_interval = 1m
 
@@ -12,7 +12,7 @@ pub type Truck {
   pub readonly journey: ProofOnly<List<DepotId>>,  // Where it was after each move, from move 0.
   is_welcomed: Bool = false,
   pub readonly screen: List<Instruction> = [],  // All that the driver has been shown, in order.
-  shown: Set<InstructionId> = Set(),
+  pub readonly outcomes: Map<InstructionId, Outcome> = Map(),  // Of all that has reached it.
 }
   // The journey ends where the truck is, and its past is never rewritten.
   claim @journey.size == @position.moves + 1 and @journey.last() == @position.depot
@@ -23,9 +23,13 @@ pub type Truck {
   }
   // No other truck's instruction is shown.
   claim every instruction in @screen { instruction.truck == @id }
-  claim every id: InstructionId { @shown.has(id) == is_on(@screen, id) }
+  claim every id: InstructionId { (@outcomes.get(id) == :shown) == is_on(@screen, id) }
   // Nothing is wiped from the screen, to be shown again later.
   claim every method { (old @screen).is_prefix_of(@screen) }
+  // The truck never changes its mind.
+  claim every method {
+    every id, outcome in old @outcomes { @outcomes.get(id) == outcome }
+  }
 
 pub spec fn is_on(screen: [Instruction], id: InstructionId) -> Bool {
   any instruction in screen { instruction.id == id }
@@ -33,12 +37,6 @@ pub spec fn is_on(screen: [Instruction], id: InstructionId) -> Bool {
 
 pub fn Truck.new(id: TruckId, start: DepotId) -> Truck {
   Truck { id, position: Pointer { depot: start, moves: 0 }, journey: proof_only([start]) }
-}
-
-pub fn Truck.has_shown(self, id: InstructionId) -> Bool {
-  claim result == is_on(@screen, id)
-
-  @shown.has(id)
 }
 
 // Announces the truck to its depot. It does that until it's welcomed, as the depot may be down.
@@ -69,20 +67,24 @@ pub fn Truck.move_to(edit self, next: DepotId) -> List<Effect> {
   [goodbye] + @say_hello()
 }
 
-pub fn Truck.receive(edit self, message: Downlink) -> List<Effect> {
-  // An instruction that catches up with its truck is on the screen afterward.
-  claim if message is :offer(_, chase) and chase.instruction.truck == @id {
-    is_on(@screen, chase.instruction.id)
+pub fn Truck.receive(edit self, message: Downlink, now: Duration) -> List<Effect> {
+  // An instruction that catches up with its truck is judged the first time, and only then.
+  claim if message is :offer(_, Chase { instruction, .. }) and instruction.truck == @id {
+    @outcomes.get(instruction.id)
+      == ((old @outcomes).get(instruction.id) else (old self).judge(instruction, now))
   }
 
   // It signs for every copy, with the whole trail that the shortcuts have to go back along.
   claim if message is :offer(ticket, chase) and chase.instruction.truck == @id {
-    result.has(:send(:up(@id, @position.depot, :receipt(ticket, chase, @position))))
+    @outcomes.get(chase.instruction.id) is some(outcome)
+      and result.has(:send(:up(@id, @position.depot, :receipt(ticket, chase, @position, outcome))))
   }
 
-  // The truck signs only for what's on its screen.
+  // The truck signs only for what it really did.
   claim every effect in result {
-    if effect is :send(:up(_, _, :receipt(_, chase, _))) { is_on(@screen, chase.instruction.id) }
+    if effect is :send(:up(_, _, :receipt(_, chase, _, outcome))) {
+      @outcomes.get(chase.instruction.id) == outcome
+    }
   }
 
   // It reports a showing just when the screen gains an instruction.
@@ -93,22 +95,39 @@ pub fn Truck.receive(edit self, message: Downlink) -> List<Effect> {
       if moves == @position.moves { @is_welcomed = true }
       []
     }
-    :offer(ticket, chase) => @accept(ticket, chase)
+    :offer(ticket, chase) => @accept(ticket, chase, now)
   }
 }
 
 // A copy is signed for too, since the first receipt may have been lost.
-fn Truck.accept(edit self, ticket: Ticket, chase: Chase) -> List<Effect> {
+fn Truck.accept(edit self, ticket: Ticket, chase: Chase, now: Duration) -> List<Effect> {
   if chase.instruction.truck != @id { return [] }
 
-  is_new = not @has_shown(chase.instruction.id)
-  if is_new {
-    @shown.add(chase.instruction.id)
-    @screen.push(chase.instruction)
+  earlier = copy @outcomes.get(chase.instruction.id)
+  outcome = earlier else @take_in(chase.instruction, now)
+  event: Event = match outcome {
+    _ if earlier is not none => :copy_ignored
+    :shown => :shown(chase.trail)
+    :dropped(reason) => :dropped(reason, chase.trail)
   }
 
   [
-    :note(chase.id(), @position.depot, if is_new { :shown(chase.trail) } else { :copy_ignored }),
-    :send(:up(@id, @position.depot, :receipt(ticket, chase, @position))),
+    :note(chase.id(), @position.depot, event),
+    :send(:up(@id, @position.depot, :receipt(ticket, chase, @position, outcome))),
   ]
+}
+
+// Shows or drops an instruction that has arrived for the first time.
+fn Truck.take_in(edit self, instruction: Instruction, now: Duration) -> Outcome {
+  proved require instruction.truck == @id and not @outcomes.has(instruction.id)
+
+  outcome = @judge(instruction, now)
+  @outcomes[instruction.id] = outcome
+  if outcome is :shown { @screen.push(instruction) }
+  outcome
+}
+
+fn Truck.judge(self, instruction: Instruction, now: Duration) -> Outcome {
+  if instruction.is_late(now) { return :dropped(:too_late) }
+  :shown
 }

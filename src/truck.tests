@@ -10,29 +10,47 @@ test "it says hello until this visit is welcomed" {
   var truck = Truck.new(van, DepotId(0))
   _ = truck.move_to(DepotId(1))
   _ = truck.move_to(DepotId(0))
-  _ = truck.receive(:welcome(0))
+  _ = truck.receive(:welcome(0), 0s)
   expect truck.repeat_hello(0) == []
   expect truck.repeat_hello(2) == truck.say_hello()
 
-  _ = truck.receive(:welcome(2))
+  _ = truck.receive(:welcome(2), 0s)
   expect truck.repeat_hello(2) == []
 }
 
 test "a copy that catches up at another depot is signed for, but not shown" {
   var truck = Truck.new(van, DepotId(0))
   first = chase_along(0, [])
-  expect events(truck.receive(:offer(Ticket(0), first))) == [:shown(first.trail)]
+  expect events(truck.receive(:offer(Ticket(0), first), 0s)) == [:shown(first.trail)]
 
   _ = truck.move_to(DepotId(1))
   second = Chase { ..chase_along(0, [pointer(1, 1)]), attempt: 2 }
-  effects = truck.receive(:offer(Ticket(7), second))
+  effects = truck.receive(:offer(Ticket(7), second), 0s)
   expect events(effects) == [:copy_ignored]
-  expect packets(effects) == [:up(van, DepotId(1), :receipt(Ticket(7), second, pointer(1, 1)))]
+  expect packets(effects)
+    == [:up(van, DepotId(1), :receipt(Ticket(7), second, pointer(1, 1), :shown))]
   expect truck.screen == [instruction(0)]
 }
 
 test "another truck's instruction is neither shown nor signed for" {
   var other = Truck.new(TruckId(1), DepotId(0))
-  expect other.receive(:offer(Ticket(0), chase_along(0, []))) == []
+  expect other.receive(:offer(Ticket(0), chase_along(0, [])), 0s) == []
   expect other.screen == []
+}
+
+// Offers the truck an instruction, and returns what its receipt says.
+fn Truck.sign_for(edit self, offered: Instruction, now: Duration) -> Outcome {
+  chase = Chase { ..chase_along(0, []), instruction: offered }
+  answers = packets(@receive(:offer(Ticket(0), chase), now))
+  [:up(_, _, :receipt(_, _, _, outcome))] = answers else panic("an offer gets one receipt")
+  outcome
+}
+
+test "a deadline's own second is in time, and a later copy gets the first one's answer" {
+  (now, outcome) = each((1h, Outcome.shown), (1h + 1s, Outcome.dropped(:too_late)))
+  var truck = Truck.new(van, DepotId(0))
+  urgent = Instruction { ..instruction(0), deadline: 1h }
+  expect truck.sign_for(urgent, now) == outcome
+  expect truck.sign_for(urgent, 2h) == outcome
+  expect truck.screen.size == if outcome is :shown { 1 } else { 0 }
 }

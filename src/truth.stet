@@ -2,7 +2,7 @@
 //
 // No node can see this. It's only for claims: a node that has heard nothing false says nothing
 // false, and what's true stays true, so it doesn't matter how late or often a packet arrives.
-import ./chase { Chase, Instruction }
+import ./chase { Chase, Instruction, Outcome }
 import ./ids { InstructionId, TruckId }
 import ./pointers { Pointer }
 import ./protocol { Crosslink, Effect, Event, Packet, Uplink }
@@ -20,11 +20,14 @@ pub spec fn Truth.is_genuine(self, instruction: Instruction) -> Bool {
   @instructions.get(Int(instruction.id)) == instruction
 }
 
-// The instruction with this number is on its own truck's screen.
-pub spec fn Truth.was_shown(self, id: InstructionId) -> Bool {
-  instruction = @instructions.get(Int(id)) else return false
-  @trucks.get(Int(instruction.truck)) is some(real) and real.screen.has(instruction)
+// What its own truck did with the instruction that has this number, if that has reached it.
+pub spec fn Truth.outcome(self, id: InstructionId) -> Outcome? {
+  instruction = try @instructions.get(Int(id))
+  real = try @trucks.get(Int(instruction.truck))
+  real.outcomes.get(id)
 }
+
+pub spec fn Truth.has_arrived(self, id: InstructionId) -> Bool { @outcome(id) is not none }
 
 pub spec fn Truth.fits_chase(self, chase: Chase) -> Bool {
   @is_genuine(chase.instruction)
@@ -34,8 +37,9 @@ pub spec fn Truth.fits_chase(self, chase: Chase) -> Bool {
 pub spec fn Truth.fits_uplink(self, from: TruckId, message: Uplink) -> Bool {
   match message {
     :hello(pointer) | :goodbye(pointer) => @was_at(from, pointer)
-    :receipt(_, chase, here) =>
-      chase.instruction.truck == from and @was_at(from, here) and @was_shown(chase.instruction.id)
+    :receipt(_, chase, here, outcome) => chase.instruction.truck == from
+      and @was_at(from, here)
+      and @outcome(chase.instruction.id) == outcome
   }
 }
 
@@ -43,8 +47,8 @@ pub spec fn Truth.fits_crosslink(self, message: Crosslink) -> Bool {
   match message {
     :chase(_, chase) => @fits_chase(chase)
     :lead(_, truck, pointer) => @was_at(truck, pointer)
-    :shortcut(delivery) =>
-      @was_at(delivery.truck, delivery.caught_at) and @was_shown(delivery.chase.instruction)
+    :shortcut(delivery) => @was_at(delivery.truck, delivery.caught_at)
+      and @outcome(delivery.chase.instruction) == delivery.outcome
     :taken(_) | :query(_, _, _) => true
   }
 }
@@ -59,7 +63,13 @@ pub spec fn Truth.fits_packet(self, packet: Packet) -> Bool {
 }
 
 pub spec fn Truth.fits_event(self, id: InstructionId, event: Event) -> Bool {
-  if event is :shown(_) | :copy_ignored | :confirmed { @was_shown(id) }
+  match event {
+    :shown(_) => @outcome(id) == :shown
+    :dropped(reason, _) => @outcome(id) == :dropped(reason)
+    :confirmed(outcome) => @outcome(id) == outcome
+    :copy_ignored => @has_arrived(id)
+    else => true
+  }
 }
 
 pub spec fn Truth.fits_effect(self, effect: Effect) -> Bool {
