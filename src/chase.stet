@@ -11,6 +11,16 @@ pub data Instruction {
   deadline: Duration? = none,
 }
 
+// Each truck's subjects are its own.
+pub data Topic { truck: TruckId, subject: Text }
+
+pub fn Instruction.topic(self) -> Topic? { Topic { truck: @truck, subject: try @subject } }
+
+// Instructions are numbered in the file's order, so a tie goes to the later line.
+pub fn Instruction.is_newer_than(self, other: Instruction) -> Bool {
+  (@sent_at, @id) > (other.sent_at, other.id)
+}
+
 // A deadline's own second is still in time.
 pub fn Instruction.is_late(self, now: Duration) -> Bool {
   @deadline is some(deadline) and now > deadline
@@ -18,7 +28,7 @@ pub fn Instruction.is_late(self, now: Duration) -> Bool {
 
 // What became of an instruction.
 pub type Outcome = shown | dropped(Reason)
-pub type Reason = | too_late
+pub type Reason = replaced(by: InstructionId) | too_late
 
 // An instruction may need several chases. Their attempts are numbered from 1.
 pub data ChaseId { instruction: InstructionId, attempt: Int }

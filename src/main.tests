@@ -154,3 +154,118 @@ test "a depot hears what the truck did with the first copy, from a later one" wi
     expect run_command("", input: lost_receipts) == CommandResult { stdout: lost_receipts_report }
   })
 }
+
+const overtaken = """
+  road A B C
+  truck T at A
+  truck U at C
+  1:00 move T to B
+  1:30 move T to C
+  2:00 crash A
+  3:00 tell T via A about gate "Use gate 4"
+  3:00 tell T via A about Gate "Shut it behind you"
+  3:20 tell T via C about gate "Use gate 9"
+  3:10 tell T via B about gate "Use gate 6"
+  3:30 tell U via C about gate "Use gate 1"
+  4:00 restart A
+  """
+
+const overtaken_report = """
+  #1 "Use gate 4" for T about gate, sent via A at 03:00:00
+    Chase 1
+      04:00:00  A forwards it to B (move 1)
+      04:00:01  B forwards it to C (move 2)
+      04:00:02  C offers it to T
+      04:00:03  T DROPS it: replaced by #3. Trail: A > B (move 1) > C (move 2)
+      04:00:05  A takes a shortcut to C (move 2)
+      04:00:05  A hears that it was dropped
+
+  #2 "Shut it behind you" for T about Gate, sent via A at 03:00:00
+    Chase 1
+      04:00:00  A forwards it to B (move 1)
+      04:00:01  B forwards it to C (move 2)
+      04:00:02  C offers it to T
+      04:00:03  T SHOWS it. Trail: A > B (move 1) > C (move 2)
+      04:00:05  A hears that it was delivered
+
+  #3 "Use gate 9" for T about gate, sent via C at 03:20:00
+    Chase 1
+      03:20:00  C offers it to T
+      03:20:01  T SHOWS it. Trail: C
+      03:20:02  C hears that it was delivered
+
+  #4 "Use gate 6" for T about gate, sent via B at 03:10:00
+    Chase 1
+      03:10:00  B forwards it to C (move 2)
+      03:10:01  C offers it to T
+      03:10:02  T SHOWS it. Trail: B > C (move 2)
+      03:10:04  B hears that it was delivered
+
+  #5 "Use gate 1" for U about gate, sent via C at 03:30:00
+    Chase 1
+      03:30:00  C offers it to U
+      03:30:01  U SHOWS it. Trail: C
+      03:30:02  C hears that it was delivered
+
+  Dropped:
+    #1 "Use gate 4" for T about gate: replaced by #3
+
+  At 06:00:00: 5 sent, 4 shown, 1 dropped, 0 still waiting.
+  Packets: 35 sent, 0 lost by the network, 0 duplicated.
+
+  """
+
+test "a truck drops an instruction that a newer one on its subject has overtaken" with scenarios {
+  with_tool(() => {
+    expect run_command("", input: overtaken) == CommandResult { stdout: overtaken_report }
+  })
+}
+
+const late_correction = """
+  road A B C
+  truck T at A
+  1:00 move T to B
+  2:00 tell T via A by 2:00:02 "Just in time"
+  2:30 move T to C
+  3:00 tell T via A about gate "Use gate 4"
+  3:00 tell T via C about gate by 3:00 "Use gate 9"
+  """
+
+const late_correction_report = """
+  #1 "Just in time" for T by 02:00:02, sent via A at 02:00:00
+    Chase 1
+      02:00:00  A forwards it to B (move 1)
+      02:00:01  B offers it to T
+      02:00:02  T SHOWS it. Trail: A > B (move 1)
+      02:00:04  A hears that it was delivered
+
+  #2 "Use gate 4" for T about gate, sent via A at 03:00:00
+    Chase 1
+      03:00:00  A forwards it to B (move 1)
+      03:00:01  B forwards it to C (move 2)
+      03:00:02  C offers it to T
+      03:00:03  T DROPS it: replaced by #3. Trail: A > B (move 1) > C (move 2)
+      03:00:05  A takes a shortcut to C (move 2)
+      03:00:05  A hears that it was dropped
+
+  #3 "Use gate 9" for T about gate by 03:00:00, sent via C at 03:00:00
+    Chase 1
+      03:00:00  C offers it to T
+      03:00:01  T DROPS it: too late. Trail: C
+      03:00:02  C hears that it was dropped
+
+  Dropped:
+    #2 "Use gate 4" for T about gate: replaced by #3
+    #3 "Use gate 9" for T about gate by 03:00:00: too late
+
+  At 05:00:00: 3 sent, 1 shown, 2 dropped, 0 still waiting.
+  Packets: 23 sent, 0 lost by the network, 0 duplicated.
+
+  """
+
+test "a correction that came too late still replaces what it corrects" with scenarios {
+  with_tool(() => {
+    expect run_command("", input: late_correction)
+      == CommandResult { stdout: late_correction_report }
+  })
+}

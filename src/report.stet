@@ -100,9 +100,11 @@ fn sent_by(scenario: Scenario, end: Duration) -> List<Sent> {
   })
 }
 
+fn number(id: InstructionId) -> Text { "#{Int(id) + 1}" }
+
 fn title(scenario: Scenario, instruction: Instruction) -> Text {
   truck = scenario.truck_name(instruction.truck)
-  var words = "#{Int(instruction.id) + 1} \"{instruction.text}\" for {truck}"
+  var words = "{number(instruction.id)} \"{instruction.text}\" for {truck}"
   if instruction.subject is some(subject) { words += " about {subject}" }
   if instruction.deadline is some(deadline) { words += " by {times.format(deadline)}" }
   words
@@ -158,6 +160,7 @@ fn describe(scenario: Scenario, truck: Str, entry: Entry) -> Text {
 
 fn explain(reason: Reason) -> Text {
   match reason {
+    :replaced(by) => "replaced by {number(by)}"
     :too_late => "too late"
   }
 }

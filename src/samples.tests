@@ -21,6 +21,10 @@ pub fn instruction(id: Int) -> Instruction {
   Instruction { id: InstructionId(id), truck: van, sent_at: 0s, text: "Collect load {id}" }
 }
 
+pub fn about_gate(id: Int, sent_at: Duration) -> Instruction {
+  Instruction { ..instruction(id), sent_at, subject: "gate" }
+}
+
 // The first chase of instruction 0.
 pub fn chase_along(origin: Int, hops: [Pointer]) -> Chase {
   Chase { instruction: instruction(0), attempt: 1, trail: trail(origin, hops) }

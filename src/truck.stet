@@ -1,6 +1,7 @@
 // The rules that a truck follows.
 import ./chase { Chase, Instruction, Outcome }
 import ./ids { DepotId, InstructionId, TruckId }
+import ./ledger { Ledger }
 import ./pointers { Pointer }
 import ./protocol { Downlink, Effect, Event, Ticket }
 
@@ -13,6 +14,7 @@ pub type Truck {
   is_welcomed: Bool = false,
   pub readonly screen: List<Instruction> = [],  // All that the driver has been shown, in order.
   pub readonly outcomes: Map<InstructionId, Outcome> = Map(),  // Of all that has reached it.
+  pub readonly arrived: Ledger = Ledger.new(),  // Their first copies.
 }
   // The journey ends where the truck is, and its past is never rewritten.
   claim @journey.size == @position.moves + 1 and @journey.last() == @position.depot
@@ -123,11 +125,16 @@ fn Truck.take_in(edit self, instruction: Instruction, now: Duration) -> Outcome 
 
   outcome = @judge(instruction, now)
   @outcomes[instruction.id] = outcome
+  @arrived.record(instruction, now)
   if outcome is :shown { @screen.push(instruction) }
   outcome
 }
 
 fn Truck.judge(self, instruction: Instruction, now: Duration) -> Outcome {
+  if @arrived.newest_replacement(instruction) is some(newer) {
+    return :dropped(:replaced(newer.instruction.id))
+  }
+
   if instruction.is_late(now) { return :dropped(:too_late) }
   :shown
 }

@@ -1,4 +1,4 @@
-import ./samples { chase_along, events, instruction, packets, pointer, van }
+import ./samples { about_gate, chase_along, events, instruction, packets, pointer, van }
 
 test "a departing truck tells both depots its new move count" {
   var truck = Truck.new(van, DepotId(0))
@@ -53,4 +53,23 @@ test "a deadline's own second is in time, and a later copy gets the first one's 
   expect truck.sign_for(urgent, now) == outcome
   expect truck.sign_for(urgent, 2h) == outcome
   expect truck.screen.size == if outcome is :shown { 1 } else { 0 }
+}
+
+fn replaced_by(id: Int) -> Outcome { :dropped(:replaced(InstructionId(id))) }
+
+test "an instruction that's both replaced and late is replaced, by the newest to have come" {
+  var truck = Truck.new(van, DepotId(0))
+  expect truck.sign_for(about_gate(2, 2h), 5h) == :shown
+  expect truck.sign_for(about_gate(1, 3h), 5h) == :shown
+  expect truck.sign_for(about_gate(0, 3h), 5h) == replaced_by(1)
+  expect truck.sign_for(Instruction { ..about_gate(3, 1h), deadline: 1h }, 5h) == replaced_by(1)
+
+  // A copy of what was shown before its correction is still signed for as shown.
+  expect truck.sign_for(about_gate(2, 2h), 5h) == :shown
+  expect truck.screen == [about_gate(2, 2h), about_gate(1, 3h)]
+}
+
+test "instructions without a subject don't replace each other" {
+  var truck = Truck.new(van, DepotId(0))
+  for id in [1, 0] { expect truck.sign_for(instruction(id), 1h) == :shown }
 }
