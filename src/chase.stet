@@ -6,10 +6,12 @@ pub data Instruction {
   id: InstructionId,
   truck: TruckId,
   sent_at: Duration,  // The time on its line, though it may be handed in later.
-  text: Text,
+  text: Text?,        // A withdrawal has none.
   subject: Text? = none,
   deadline: Duration? = none,
 }
+
+pub fn Instruction.is_withdrawal(self) -> Bool { @text is none }
 
 // Each truck's subjects are its own.
 pub data Topic { truck: TruckId, subject: Text }
@@ -28,7 +30,7 @@ pub fn Instruction.is_late(self, now: Duration) -> Bool {
 
 // What became of an instruction.
 pub type Outcome = shown | dropped(Reason)
-pub type Reason = replaced(by: InstructionId) | too_late
+pub type Reason = replaced(by: InstructionId) | too_late | nothing_to_withdraw
 
 // An instruction may need several chases. Their attempts are numbered from 1.
 pub data ChaseId { instruction: InstructionId, attempt: Int }

@@ -269,3 +269,88 @@ test "a correction that came too late still replaces what it corrects" with scen
       == CommandResult { stdout: late_correction_report }
   })
 }
+
+const withdrawals = """
+  road A B
+  truck T at A
+  1:00 move T to B
+  2:10 withdraw load from T via A
+  2:00 tell T via B about load "Collect 12 pallets"
+  2:20 withdraw load from T via B
+  3:00 crash A
+  3:10 tell T via A about fuel "Fill up at B"
+  3:20 withdraw fuel from T via B
+  3:30 restart A
+  4:00 tell T via B about load "Collect 6 pallets"
+  """
+
+const withdrawals_report = """
+  #1 withdrawal for T about load, sent via A at 02:10:00
+    Chase 1
+      02:10:00  A forwards it to B (move 1)
+      02:10:01  B offers it to T
+      02:10:02  T SHOWS it. Trail: A > B (move 1)
+      02:10:04  A hears that it was delivered
+
+  #2 "Collect 12 pallets" for T about load, sent via B at 02:00:00
+    Chase 1
+      02:00:00  B offers it to T
+      02:00:01  T SHOWS it. Trail: B
+      02:00:02  B hears that it was delivered
+
+  #3 withdrawal for T about load, sent via B at 02:20:00
+    Chase 1
+      02:20:00  B offers it to T
+      02:20:01  T DROPS it: nothing to withdraw. Trail: B
+      02:20:02  B hears that it was dropped
+
+  #4 "Fill up at B" for T about fuel, sent via A at 03:10:00
+    Chase 1
+      03:30:00  A forwards it to B (move 1)
+      03:30:01  B offers it to T
+      03:30:02  T DROPS it: replaced by #5. Trail: A > B (move 1)
+      03:30:04  A hears that it was dropped
+
+  #5 withdrawal for T about fuel, sent via B at 03:20:00
+    Chase 1
+      03:20:00  B offers it to T
+      03:20:01  T DROPS it: nothing to withdraw. Trail: B
+      03:20:02  B hears that it was dropped
+
+  #6 "Collect 6 pallets" for T about load, sent via B at 04:00:00
+    Chase 1
+      04:00:00  B offers it to T
+      04:00:01  T SHOWS it. Trail: B
+      04:00:02  B hears that it was delivered
+
+  Dropped:
+    #3 withdrawal for T about load: nothing to withdraw
+    #4 "Fill up at B" for T about fuel: replaced by #5
+    #5 withdrawal for T about fuel: nothing to withdraw
+
+  At 06:00:00: 6 sent, 3 shown, 3 dropped, 0 still waiting.
+  Packets: 23 sent, 0 lost by the network, 0 duplicated.
+
+  """
+
+test "a withdrawal is shown only if there's something to withdraw" with scenarios {
+  with_tool(() => {
+    expect run_command("", input: withdrawals) == CommandResult { stdout: withdrawals_report }
+  })
+}
+
+test "neither a later tell nor another truck's can be withdrawn" with scenarios {
+  input = """
+    road A B
+    truck T at A
+    truck U at B
+    8:00 tell U via A about gate "Use gate 1"
+    9:30 tell T via A about gate "Use gate 4"
+    9:00 withdraw gate from T via A
+    10:00 move T to B
+    """
+  stderr = "follow: line 6: there's no older tell for T about gate\n"
+  with_tool(() => {
+    expect run_command("", input: input) == CommandResult { exit_code: 1, stderr }
+  })
+}

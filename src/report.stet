@@ -104,7 +104,8 @@ fn number(id: InstructionId) -> Text { "#{Int(id) + 1}" }
 
 fn title(scenario: Scenario, instruction: Instruction) -> Text {
   truck = scenario.truck_name(instruction.truck)
-  var words = "{number(instruction.id)} \"{instruction.text}\" for {truck}"
+  content = if instruction.text is some(text) { "\"{text}\"" } else { "withdrawal" }
+  var words = "{number(instruction.id)} {content} for {truck}"
   if instruction.subject is some(subject) { words += " about {subject}" }
   if instruction.deadline is some(deadline) { words += " by {times.format(deadline)}" }
   words
@@ -162,6 +163,7 @@ fn explain(reason: Reason) -> Text {
   match reason {
     :replaced(by) => "replaced by {number(by)}"
     :too_late => "too late"
+    :nothing_to_withdraw => "nothing to withdraw"
   }
 }
 

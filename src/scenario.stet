@@ -1,5 +1,5 @@
 // The map, journeys, instructions and faults of one run, and how they're read from text.
-import ./chase { Instruction }
+import ./chase { Instruction, Topic }
 import ./ids { DepotId, InstructionId, TruckId }
 import ./network { Fault, Percent }
 import ./roads { Roads }
@@ -7,7 +7,7 @@ import ./times
 
 pub type Action =
   | move(TruckId, to: DepotId)
-  | tell(via: DepotId, Instruction)
+  | tell(via: DepotId, Instruction)  // Or a withdrawal.
   | crash(DepotId)
   | restart(DepotId)
   | fault(Fault)
@@ -45,14 +45,20 @@ pub data Mistake { message: Text }
 
 fn mistake(message: Str) -> Mistake { Mistake { message } }
 
+fn mistake_on(line_number: Int, message: Str) -> Mistake {
+  mistake("line {line_number}: {message}")
+}
+
 pub fn parse(text: Str) -> Scenario {
-  var scenario = Scenario {}
+  var scenario = Scenario {}, line_numbers = List<Int>()  // Each instruction has one.
   with_lf_endings = text.replace("\r\n", "\n").replace("\r", "\n")
   for index, line in with_lf_endings.lines() {
     if line.is_blank() or line.trim().starts_with("#") { continue }
-    scenario.add_line(line.trim()) catch e { fail mistake("line {index + 1}: {e.message}") }
+    scenario.add_line(line.trim()) catch e { fail mistake_on(index + 1, e.message) }
+    line_numbers.grow_to(scenario.instructions.size, index + 1)
   }
 
+  scenario.check_withdrawals(line_numbers)
   scenario.check_connected()
   scenario
 }
@@ -91,6 +97,10 @@ fn Scenario.parse_action(self, at: Duration, words: [Str], after_quote: Str?) ->
       (id, via) = (InstructionId(@instructions.size), @depot(depot))
       :tell(via, Instruction { id, truck: @truck(truck), sent_at: at, text, subject, deadline })
     }
+    (["withdraw", subject, "from", truck, "via", depot], none) => {
+      (id, via) = (InstructionId(@instructions.size), @depot(depot))
+      :tell(via, Instruction { id, truck: @truck(truck), sent_at: at, text: none, subject })
+    }
     (["crash", depot], none) => :crash(@depot(depot))
     (["restart", depot], none) => :restart(@depot(depot))
     (["cut", a, b], none) => :fault(:cut(@depot(a), @depot(b)))
@@ -124,6 +134,7 @@ fn misuse(verb: Str) -> Mistake { mistake("after the time, expected: {usage(verb
 table usage(verb: Str) -> Str {
   "move"      => "move TRUCK to DEPOT"
   "tell"      => "tell TRUCK via DEPOT [about SUBJECT] [by TIME] \"TEXT\""
+  "withdraw"  => "withdraw SUBJECT from TRUCK via DEPOT"
   "crash"     => "crash DEPOT"
   "restart"   => "restart DEPOT"
   "cut"       => "cut DEPOT DEPOT"
@@ -131,7 +142,7 @@ table usage(verb: Str) -> Str {
   "lose"      => "lose N%"
   "duplicate" => "duplicate N%"
   "delay"     => "delay Ns to Ns"
-  else        => "move, tell, crash, restart, cut, mend, lose, duplicate or delay"
+  else        => "move, tell, withdraw, crash, restart, cut, mend, lose, duplicate or delay"
 }
 
 fn parse_percent(word: Str) -> Percent {
@@ -166,6 +177,25 @@ fn Scenario.depot(self, name: Str) -> DepotId {
 
 fn Scenario.truck(self, name: Str) -> TruckId {
   TruckId(@trucks.numbers.get(name) else fail mistake("no truck above is called {name}"))
+}
+
+// A withdrawal needs an older tell, which may be further down the file.
+fn Scenario.check_withdrawals(self, line_numbers: [Int]) {
+  var oldest_tells = Map<Topic, Instruction>()
+  for instruction in @instructions {
+    if not instruction.is_withdrawal() and instruction.topic() is some(topic) {
+      edit oldest = oldest_tells.get_or_insert(topic, instruction)
+      if oldest.is_newer_than(instruction) { oldest = instruction }
+    }
+  }
+
+  for n, instruction in @instructions {
+    if instruction.is_withdrawal() and instruction.topic() is some(topic) {
+      if oldest_tells.get(topic) is some(oldest) and instruction.is_newer_than(oldest) { continue }
+      truck = @truck_name(topic.truck)
+      fail mistake_on(line_numbers[n], "there's no older tell for {truck} about {topic.subject}")
+    }
+  }
 }
 
 // A search spreads by road, so it could never find a truck on a map's other island.

@@ -17,6 +17,7 @@ const every_form = """
   3:00 duplicate 5%
   3:00 delay 0s to 9s
   4:00 tell T7 via Hull about gate by 4:30 "Use gate 4"
+  4:10 withdraw gate from T7 via York
   """
 
 test "every form of line is read" {
@@ -48,6 +49,13 @@ test "every form of line is read" {
       text: "Use gate 4",
       subject: "gate",
       deadline: 4h + 30m,
+    }),
+    :tell(york, Instruction {
+      id: InstructionId(2),
+      truck: van,
+      sent_at: 4h + 10m,
+      text: none,
+      subject: "gate",
     }),
   ]
 }
@@ -81,6 +89,26 @@ test "a mistake is reported with its line" {
     ("1:00 delay 5s to 1s", "expected whole seconds, the shorter first, such as 1s to 30s"),
   )
   expect complaint("road A B\ntruck T at A\n{line}") == "line 3: {message}"
+}
+
+test "a withdrawal has no text or deadline" {
+  extra = each(`"Stop"`, "by 2:00")
+  expect complaint("road A B\ntruck T at A\n1:00 withdraw gate from T via A {extra}")
+    == "line 3: after the time, expected: withdraw SUBJECT from TRUCK via DEPOT"
+}
+
+test "a withdrawal needs an older tell on its subject, anywhere in the file" {
+  (above, below, is_refused) = each(
+    (`2:00 tell T via B about gate "4"`, "", false),
+    (`3:00 tell T via B about gate "4"`, `1:00 tell T via B about gate "9"`, false),
+    ("", `2:00 tell T via B about gate "4"`, true),
+    (`2:00:01 tell T via B about gate "4"`, "", true),
+    (`1:00 tell T via B about Gate "4"`, `1:00 tell T via B "gate"`, true),
+    ("", "1:00 withdraw gate from T via A", true),
+  )
+  lines = ["road A B", "truck T at A", above, "2:00 withdraw gate from T via A", below]
+  expected: Text? = if is_refused { "line 4: there's no older tell for T about gate" } else { none }
+  expect complaint(lines.join("\n")) == expected
 }
 
 test "a map in two pieces is refused" {

@@ -15,6 +15,7 @@ pub type Truck {
   pub readonly screen: List<Instruction> = [],  // All that the driver has been shown, in order.
   pub readonly outcomes: Map<InstructionId, Outcome> = Map(),  // Of all that has reached it.
   pub readonly arrived: Ledger = Ledger.new(),  // Their first copies.
+  standing: Set<Text> = Set(),  // The subjects on which it has something to withdraw.
 }
   // The journey ends where the truck is, and its past is never rewritten.
   claim @journey.size == @position.moves + 1 and @journey.last() == @position.depot
@@ -126,7 +127,17 @@ fn Truck.take_in(edit self, instruction: Instruction, now: Duration) -> Outcome 
   outcome = @judge(instruction, now)
   @outcomes[instruction.id] = outcome
   @arrived.record(instruction, now)
-  if outcome is :shown { @screen.push(instruction) }
+  if outcome is not :shown { return outcome }
+
+  @screen.push(instruction)
+  if instruction.subject is some(subject) {
+    if instruction.is_withdrawal() {
+      _ = @standing.swap_remove(subject)
+    } else {
+      @standing.add(subject)
+    }
+  }
+
   outcome
 }
 
@@ -136,5 +147,7 @@ fn Truck.judge(self, instruction: Instruction, now: Duration) -> Outcome {
   }
 
   if instruction.is_late(now) { return :dropped(:too_late) }
+  can_withdraw = instruction.subject is some(subject) and @standing.has(subject)
+  if instruction.is_withdrawal() and not can_withdraw { return :dropped(:nothing_to_withdraw) }
   :shown
 }

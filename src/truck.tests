@@ -73,3 +73,19 @@ test "instructions without a subject don't replace each other" {
   var truck = Truck.new(van, DepotId(0))
   for id in [1, 0] { expect truck.sign_for(instruction(id), 1h) == :shown }
 }
+
+fn withdrawal(id: Int) -> Instruction { Instruction { ..about_gate(id, 1h), text: none } }
+
+test "whether there's anything to withdraw goes by what was shown, and not by what was dropped" {
+  var truck = Truck.new(van, DepotId(0))
+  expect truck.sign_for(Instruction { ..about_gate(0, 1h), deadline: 1h }, 2h)
+    == :dropped(:too_late)
+  expect truck.sign_for(withdrawal(2), 2h) == :dropped(:nothing_to_withdraw)
+  expect truck.sign_for(withdrawal(1), 2h) == replaced_by(2)
+  expect truck.sign_for(about_gate(4, 1h), 2h) == :shown
+  expect truck.sign_for(withdrawal(3), 2h) == replaced_by(4)
+  expect truck.sign_for(Instruction { ..about_gate(5, 1h), deadline: 1h }, 2h)
+    == :dropped(:too_late)
+  expect truck.sign_for(withdrawal(6), 2h) == :shown
+  expect truck.sign_for(withdrawal(7), 2h) == :dropped(:nothing_to_withdraw)
+}
