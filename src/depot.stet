@@ -1,8 +1,9 @@
 // The rules that a depot follows.
 part depot_terms
 
-import ./chase { Chase, ChaseId, Instruction, Outcome, Trail }
+import ./chase { Chase, ChaseId, Instruction, Outcome, Reason, Trail }
 import ./ids { DepotId, InstructionId, TruckId }
+import ./ledger { Ledger }
 import ./pointers { Pointer, Pointers, only_advances }
 import ./protocol { Crosslink, Delivery, Effect, Event, Packet, Ticket, Uplink }
 import ./roads { Roads }
@@ -21,6 +22,7 @@ table retry_delay(attempt: Int) -> Duration {
 }
 
 // An instruction that a manager gave to this depot, and the number of chases that it has had.
+// It stays in the outbox when it's no longer chased, as a chase that's under way may bring news.
 pub data Unconfirmed { instruction: Instruction, attempts: Int = 0 }
 
 // A chase that nobody has taken off this depot's hands yet. `tried` is the depot's pointer as it
@@ -33,6 +35,7 @@ pub type Depot {
   roads: Frozen<Roads>,
   pub readonly pointers: Pointers = Pointers.new(),
   pub readonly outbox: Map<InstructionId, Unconfirmed> = Map(),
+  pub readonly handed: Ledger = Ledger.new(),
   tickets_issued: Int = 0,
   held: Map<Ticket, Held> = Map(),
   // Each chase that has come here, with the pointer that brought it. Without this, a network that
@@ -57,32 +60,45 @@ pub type Depot {
 
 pub fn Depot.new(id: DepotId, roads: Frozen<Roads>) -> Depot { Depot { id, roads } }
 
-// Takes an instruction from a manager. This depot chases it until it hears what the truck did.
-pub fn Depot.submit(edit self, instruction: Instruction) -> List<Effect> {
+// Why this depot would begin no chase for an instruction. Of two reasons, it gives the earlier.
+pub fn Depot.reason_to_drop(self, instruction: Instruction, now: Duration) -> Reason? {
+  match (@handed.first_replacement(instruction), instruction.is_late(now)) {
+    (some(newer), true) if instruction.is_late(newer.at) => :too_late
+    (some(newer), _) => :replaced(newer.instruction.id)
+    (none, true) => :too_late
+    (none, false) => none
+  }
+}
+
+// Takes an instruction from a manager. This depot chases it until it hears what the truck did, or
+// has a reason to drop it.
+pub fn Depot.submit(edit self, instruction: Instruction, now: Duration) -> List<Effect> {
   claim every truth: Truth {
     if truth.is_genuine(instruction) { stays_true(truth, old self, self, result) }
   }
 
   claim @outbox.get(instruction.id)?.instruction == instruction
-  claim @begins_chase(instruction.id, result) and @sends_only_first_steps(result)
+  claim @chases_if_wanted(instruction.id, now, result) and @sends_only_first_steps(result)
 
   @outbox[instruction.id] = Unconfirmed { instruction }
-  @start_chase(instruction.id)
+  @handed.record(instruction, now)
+  @start_chase(instruction.id, now)
 }
 
-pub fn Depot.confirmation_due(edit self, chase: ChaseId) -> List<Effect> {
+pub fn Depot.confirmation_due(edit self, chase: ChaseId, now: Duration) -> List<Effect> {
   claim every truth: Truth { stays_true(truth, old self, self, result) }
   claim if (old @outbox).get(chase.instruction)?.attempts == chase.attempt {
-    @begins_chase(chase.instruction, result) and @sends_only_first_steps(result)
+    @chases_if_wanted(chase.instruction, now, result) and @sends_only_first_steps(result)
   } else {
     result == []
   }
 
   is_latest = @outbox.get(chase.instruction)?.attempts == chase.attempt
-  if is_latest { @start_chase(chase.instruction) } else { [] }
+  if is_latest { @start_chase(chase.instruction, now) } else { [] }
 }
 
-// Forgets what's only in memory. The pointers, the outbox and the count of tickets are on disk.
+// Forgets what's only in memory. The pointers, the outbox, the ledger and the count of tickets are
+// on disk.
 pub fn Depot.crash(edit self) -> List<Effect> {
   claim every truth: Truth { stays_true(truth, old self, self, result) }
   claim sends_no_chase(result)
@@ -93,20 +109,20 @@ pub fn Depot.crash(edit self) -> List<Effect> {
   losses
 }
 
-pub fn Depot.restart(edit self) -> List<Effect> {
+pub fn Depot.restart(edit self, now: Duration) -> List<Effect> {
   claim every truth: Truth { stays_true(truth, old self, self, result) }
-  claim every id, _ in @outbox { @begins_chase(id, result) }
+  claim every id, _ in @outbox { @chases_if_wanted(id, now, result) }
   claim @sends_only_first_steps(result)
 
   var effects = List<Effect>()
   ids = @outbox.keys().sorted()
   for done, id in ids {
-    invariant every earlier in 0..done { @begins_chase(ids[earlier], effects) }
+    invariant every earlier in 0..done { @chases_if_wanted(ids[earlier], now, effects) }
     invariant @sends_only_first_steps(effects)
     invariant every truth: Truth { stays_true(truth, old self, self, effects) }
     invariant every kept: InstructionId { @outbox.has(kept) == (old @outbox).has(kept) }
 
-    effects += @start_chase(id)
+    effects += @start_chase(id, now)
   }
 
   effects
@@ -244,9 +260,9 @@ pub fn Depot.answer_due(edit self, ticket: Ticket) -> List<Effect> {
   }
 }
 
-fn Depot.start_chase(edit self, id: InstructionId) -> List<Effect> {
+fn Depot.start_chase(edit self, id: InstructionId, now: Duration) -> List<Effect> {
   claim every truth: Truth { stays_true(truth, old self, self, result) }
-  claim @begins_chase(id, result) and @sends_only_first_steps(result)
+  claim @chases_if_wanted(id, now, result) and @sends_only_first_steps(result)
   claim @id == old @id
     and identical(@pointers, old @pointers)
     and identical(@arrivals, old @arrivals)
@@ -254,9 +270,12 @@ fn Depot.start_chase(edit self, id: InstructionId) -> List<Effect> {
     other == id or @outbox.get(other) == (old @outbox).get(other)
   }
 
-  edit entry = @outbox.get(id) else panic("only an instruction in the outbox is chased")
-  entry.attempts += 1
-  chase = Chase { instruction: entry.instruction, attempt: entry.attempts, trail: Trail.new(@id) }
+  Unconfirmed { instruction, attempts } =
+    @outbox.get(id) else panic("only an instruction in the outbox is chased")
+  if @reason_to_drop(instruction, now) is not none { return [] }
+
+  chase = Chase { instruction, attempt: attempts + 1, trail: Trail.new(@id) }
+  @outbox[id].attempts = chase.attempt
   retry: Effect = :set_timer(retry_delay(chase.attempt), :confirmation_due(@id, chase.id()))
   @take_over(chase) + [retry]
 }

@@ -62,6 +62,12 @@ spec fn Depot.begins_chase(self, id: InstructionId, effects: [Effect]) -> Bool {
   }
 }
 
+// A chase begins, unless the instruction is replaced or late.
+spec fn Depot.chases_if_wanted(self, id: InstructionId, now: Duration, effects: [Effect]) -> Bool {
+  entry = @outbox.get(id) else return false
+  @reason_to_drop(entry.instruction, now) is not none or @begins_chase(id, effects)
+}
+
 // Each chase that's sent takes its first step, along this depot's pointer.
 spec fn Depot.sends_only_first_steps(self, effects: [Effect]) -> Bool {
   every effect in effects {

@@ -24,3 +24,9 @@ pub fn Ledger.newest_replacement(self, instruction: Instruction) -> Received? {
   newest = try leaders.last()
   if newest.instruction.is_newer_than(instruction) { newest } else { none }
 }
+
+// The first to have come, of those that replace this instruction.
+pub fn Ledger.first_replacement(self, instruction: Instruction) -> Received? {
+  leaders = try @leaders.get(try instruction.topic())
+  leaders.get(leaders.partition_point(leader => not leader.instruction.is_newer_than(instruction)))
+}

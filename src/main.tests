@@ -354,3 +354,110 @@ test "neither a later tell nor another truck's can be withdrawn" with scenarios 
     expect run_command("", input: input) == CommandResult { exit_code: 1, stderr }
   })
 }
+
+const cut_off = """
+  road A B
+  truck T at A
+  1:00 move T to B
+  2:00 cut A B
+  3:00 tell T via A about gate by 3:01 "Use gate 4"
+  3:02 tell T via A about gate by 4:00 "Use gate 6"
+  3:04 tell T via A about gate "Use gate 9"
+  3:06 mend A B
+  3:08 crash A
+  3:10 restart A
+  """
+
+const cut_off_report = """
+  #1 "Use gate 4" for T about gate by 03:01:00, sent via A at 03:00:00
+    Chase 1
+      03:00:00  A forwards it to B (move 1)
+      03:00:10  A tries again
+      03:00:20  A tries again
+      03:00:30  A gets no answer from B
+      03:00:30  A searches within 1 road: B
+      03:00:40  A hears of nothing newer, and gives up
+
+  #2 "Use gate 6" for T about gate by 04:00:00, sent via A at 03:02:00
+    Chase 1
+      03:02:00  A forwards it to B (move 1)
+      03:02:10  A tries again
+      03:02:20  A tries again
+      03:02:30  A gets no answer from B
+      03:02:30  A searches within 1 road: B
+      03:02:40  A hears of nothing newer, and gives up
+
+  #3 "Use gate 9" for T about gate, sent via A at 03:04:00
+    Chase 1
+      03:04:00  A forwards it to B (move 1)
+      03:04:10  A tries again
+      03:04:20  A tries again
+      03:04:30  A gets no answer from B
+      03:04:30  A searches within 1 road: B
+      03:04:40  A hears of nothing newer, and gives up
+    Chase 2
+      03:10:00  A forwards it to B (move 1)
+      03:10:01  B offers it to T
+      03:10:02  T SHOWS it. Trail: A > B (move 1)
+      03:10:04  A hears that it was delivered
+
+  Dropped:
+    #1 "Use gate 4" for T about gate by 03:01:00: too late
+    #2 "Use gate 6" for T about gate by 04:00:00: replaced by #3
+
+  At 05:10:00: 3 sent, 1 shown, 2 dropped, 0 still waiting.
+  Packets: 22 sent, 12 lost by the network, 0 duplicated.
+
+  """
+
+test "a depot stops chasing what's late or replaced, even after a crash" with scenarios {
+  with_tool(() => {
+    expect run_command("", input: cut_off) == CommandResult { stdout: cut_off_report }
+  })
+}
+
+const never_chased = """
+  road A B C
+  truck T at C
+  1:00 crash A
+  1:00 crash B
+  2:00 tell T via B by 3:00 "Take a break"
+  3:30 restart B
+  4:00 tell T via A by 4:59:59 "Call the office"
+  4:00 tell T via A about gate by 5:00 "Use gate 4"
+  4:30 withdraw gate from T via A
+  6:00 tell T via C about gate "Use gate 9"
+  """
+
+const never_chased_report = """
+  #1 "Take a break" for T by 03:00:00, sent via B at 02:00:00
+    No chase has begun.
+
+  #2 "Call the office" for T by 04:59:59, sent via A at 04:00:00
+    No chase has begun.
+
+  #3 "Use gate 4" for T about gate by 05:00:00, sent via A at 04:00:00
+    No chase has begun.
+
+  #4 withdrawal for T about gate, sent via A at 04:30:00
+    No chase has begun.
+
+  Dropped:
+    #1 "Take a break" for T by 03:00:00: too late
+    #2 "Call the office" for T by 04:59:59: too late
+
+  Still waiting:
+    #3 "Use gate 4" for T about gate by 05:00:00: not yet handed to A (down), and T is at C
+    #4 withdrawal for T about gate: not yet handed to A (down), and T is at C
+
+  At 05:00:00: 4 sent, 0 shown, 2 dropped, 2 still waiting.
+  Packets: 2 sent, 0 lost by the network, 0 duplicated.
+
+  """
+
+test "a deadline passes even if the instruction was never handed in" with scenarios {
+  with_tool(() => {
+    expect run_command("--until 5:00", input: never_chased)
+      == CommandResult { stdout: never_chased_report }
+  })
+}

@@ -88,7 +88,9 @@ fn tally(scenario: Scenario, simulation: Simulation) -> Tally {
 
 // What an instruction counts as, or none if it's still waiting.
 fn fate(simulation: Simulation, sent: Sent) -> Outcome? {
-  simulation.truck(sent.instruction.truck).outcomes.get(sent.instruction.id)
+  truck = simulation.truck(sent.instruction.truck)
+  if truck.outcomes.get(sent.instruction.id) is some(outcome) { return outcome }
+  :dropped(try simulation.site(sent.via).depot.reason_to_drop(sent.instruction, simulation.now))
 }
 
 fn sent_by(scenario: Scenario, end: Duration) -> List<Sent> {

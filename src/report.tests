@@ -99,3 +99,29 @@ test "a title has just the parts that were given" {
   expect text.starts_with("#1 \"Stop\" for T {printed}, sent via A at 01:00:00\n")
   expect text.contains("\n  #1 \"Stop\" for T {printed}: kept at A, and T is at A\n")
 }
+
+test "of a deadline and the handing in of a newer instruction, the earlier gives the reason" {
+  (restart, reason) = each(("3:00", "replaced by #3"), ("3:00:01", "too late"))
+  steps: List<Str> = [
+    "road A B",
+    "truck T at B",
+    "0:00 crash B",
+    `1:00 tell T via A about gate by 3:00 "4"`,
+    "1:30 crash A",
+    `2:30 tell T via A about gate "9"`,
+    `2:00 tell T via A about gate by 2:00 "6"`,
+  ]
+  expect report_of([steps.join("\n"), "{restart} restart A"], 4h)
+    .contains("Dropped:\n  #1 \"4\" for T about gate by 03:00:00: {reason}\n")
+}
+
+test "what the truck did counts, though the first depot had dropped the instruction" {
+  steps = [
+    "road A B",
+    "truck T at A",
+    `1:00 tell T via A about gate "4"`,
+    `1:00 tell T via A about gate "9"`,
+  ]
+  expect report_of(steps, 1h).contains("2 sent, 0 shown, 1 dropped, 1 still waiting.")
+  expect report_of(steps, 1h + 1s).contains("2 sent, 2 shown, 0 still waiting.")
+}

@@ -150,9 +150,9 @@ fn Simulation.act(edit self, action: Action) -> List<Effect> {
 
   match action {
     :move(truck, to) => @trucks[Int(truck)].move_to(to)
-    :tell(via, instruction) => @sites[Int(via)].submit(instruction)
+    :tell(via, instruction) => @sites[Int(via)].submit(instruction, @now)
     :crash(depot) => @sites[Int(depot)].crash()
-    :restart(depot) => @sites[Int(depot)].restart()
+    :restart(depot) => @sites[Int(depot)].restart(@now)
     :fault(fault) => {
       @network.apply(fault)
       []
@@ -186,7 +186,7 @@ fn Simulation.ring(edit self, timer: Timer) -> List<Effect> {
     :repeat_hello(truck, moves) => @trucks[Int(truck)].repeat_hello(moves)
     :answer_due(at, ticket) => @sites[Int(at)].if_up((edit depot) => depot.answer_due(ticket))
     :confirmation_due(at, chase) =>
-      @sites[Int(at)].if_up((edit depot) => depot.confirmation_due(chase))
+      @sites[Int(at)].if_up((edit depot) => depot.confirmation_due(chase, @now))
   }
 }
 
@@ -223,8 +223,8 @@ fn Site.if_up(edit self, handle: fn(edit Depot) -> List<Effect>) -> List<Effect>
   if @is_up { handle(edit @depot) } else { [] }
 }
 
-fn Site.submit(edit self, instruction: Instruction) -> List<Effect> {
-  if @is_up { return @depot.submit(instruction) }
+fn Site.submit(edit self, instruction: Instruction, now: Duration) -> List<Effect> {
+  if @is_up { return @depot.submit(instruction, now) }
   @unsubmitted.push(instruction)
   []
 }
@@ -236,14 +236,14 @@ fn Site.crash(edit self) -> List<Effect> {
   @depot.crash()
 }
 
-fn Site.restart(edit self) -> List<Effect> {
+fn Site.restart(edit self, now: Duration) -> List<Effect> {
   claim @is_up
   claim if old @is_up { result == [] and identical(self, old self) }
   claim every truth: Truth { site_stays_true(truth, old self, self, result) }
 
   if @is_up { return [] }
   @is_up = true
-  var effects = @depot.restart()
+  var effects = @depot.restart(now)
   for done, instruction in @unsubmitted {
     invariant every truth: Truth {
       if (old self).fits(truth) { stays_true(truth, old @depot, @depot, effects) }
@@ -251,7 +251,7 @@ fn Site.restart(edit self) -> List<Effect> {
 
     invariant every earlier in 0..done { @depot.outbox.has(@unsubmitted[earlier].id) }
 
-    effects += @depot.submit(instruction)
+    effects += @depot.submit(instruction, now)
   }
 
   @unsubmitted.clear()
