@@ -176,3 +176,17 @@ test "steps at the same time happen in the file's order, and before a packet tha
 test "a move to the truck's own depot counts" {
   expect run(["1:00 move T to A"]).site(DepotId(0)).depot.pointers.get(van) == pointer(0, 1)
 }
+
+test "a restart chases what was kept before its corrections are handed in, oldest first" {
+  simulation = run([
+    stranding,
+    `5:00 tell T via A about gate "4"`,
+    "5:01 crash A",
+    "5:03 withdraw gate from T via A",
+    `5:02 tell T via A about gate "9"`,
+    "11:50 restart A",
+  ])
+  starts = simulation.log.filter(entry => entry.event is :forwarded(_))
+  expect starts.map(entry => (Int(entry.chase.instruction), entry.at))
+    == [(0, 5h), (0, 11h + 50m), (2, 11h + 50m), (1, 11h + 50m), (1, 11h + 55m)]
+}

@@ -9,16 +9,16 @@ import ./scenario { Action, Scenario, Step }
 import ./simulation { Entry, Simulation }
 import ./times
 
-const truck_count = 2
+pub const truck_count = 2
 const storm_seconds = 900
 
 // On a small map the faults often overlap, and on a large one the trails and searches are long.
-fn draw_depot_count(edit rng: Rng, is_large: Bool) -> Int {
+pub fn draw_depot_count(edit rng: Rng, is_large: Bool) -> Int {
   if is_large { rng.between(10, 40) } else { rng.between(2, 9) }
 }
 
 // The storm is over by 0:15, but leaves its faults in place.
-fn storm(edit rng: Rng, depot_count: Int) -> Text {
+pub fn storm(edit rng: Rng, depot_count: Int) -> Text {
   var text = ""
   for depot in 1..depot_count { text += "road D{rng.below(depot)} D{depot}\n" }
   for truck in 0..truck_count { text += "truck T{truck} at D{rng.below(depot_count)}\n" }
@@ -42,7 +42,7 @@ fn storm(edit rng: Rng, depot_count: Int) -> Text {
   text
 }
 
-fn network_repairs(depot_count: Int) -> Text {
+pub fn network_repairs(depot_count: Int) -> Text {
   var text = "1:00 lose 0%\n1:00 duplicate 0%\n1:00 delay 1s to 1s\n"
   for a in 0..depot_count {
     for b in 0..a { text += "1:00 mend D{a} D{b}\n" }
@@ -61,7 +61,7 @@ fn journey(plan: Scenario, truck: TruckId, until: Duration) -> List<DepotId> {
   stops
 }
 
-fn instructions(plan: Scenario, until: Duration) -> List<(DepotId, Instruction)> {
+pub fn instructions(plan: Scenario, until: Duration) -> List<(DepotId, Instruction)> {
   plan.steps.filter_map(step => {
     if step.at <= until and step.action is :tell(via, instruction) {
       (via, instruction)
@@ -92,7 +92,7 @@ fn check_nothing_vanished(plan: Scenario, run: Simulation) {
   }
 }
 
-fn check_showings(plan: Scenario, run: Simulation, via: DepotId, instruction: Instruction) {
+pub fn check_showings(plan: Scenario, run: Simulation, via: DepotId, instruction: Instruction) {
   var showings = 0
   for entry in run.log {
     if entry.chase.instruction != instruction.id { continue }
@@ -146,7 +146,7 @@ fn check_retry(plan: Scenario, via: DepotId, previous: Entry, first: Entry) {
   expect came_back or first.at == previous.at + wait
 }
 
-fn check_chases(plan: Scenario, run: Simulation, via: DepotId, instruction: Instruction) {
+pub fn check_chases(plan: Scenario, run: Simulation, via: DepotId, instruction: Instruction) {
   history = run.log.filter(entry => entry.chase.instruction == instruction.id)
   chases = history.group_by(entry => entry.chase.attempt).values()
   for at, chase in chases {

@@ -1,0 +1,171 @@
+// Checks storms that have corrections, withdrawals and deadlines against a plain model. It takes
+// from a run only when each instruction first reached its truck, and works out the rest.
+import random { Rng }
+import ./chase { Instruction, Outcome }
+import ./ids { DepotId }
+import ./report
+import ./scenario { Scenario }
+import ./simulation { Simulation }
+import ./storms
+import ./times
+
+// The times are coarse, so that lines often tie with each other and with deadlines.
+fn corrections(edit rng: Rng, depot_count: Int) -> Text {
+  var text = ""
+  for _ in 0..rng.between(1, 30) {
+    (at, truck, subject) = (30s * rng.below(30), rng.below(storms.truck_count), rng.below(3))
+    about = if subject > 0 { "about s{subject}" } else { "" }
+    deadline = at + 30s * rng.below(12) + [0s, 1s, 29s][rng.below(3)]
+    due = if rng.below(2) == 0 { "by {times.format(deadline)}" } else { "" }
+    text += "{times.format(at)} tell T{truck} via D{rng.below(depot_count)} {about} {due} \"Go\"\n"
+    while subject > 0 and rng.below(3) == 0 {
+      later = times.format(at + 30s * rng.below(6))
+      text += "{later} withdraw s{subject} from T{truck} via D{rng.below(depot_count)}\n"
+    }
+  }
+
+  text
+}
+
+fn corrects(a: Instruction, b: Instruction) -> Bool {
+  is_later = a.sent_at > b.sent_at or (a.sent_at == b.sent_at and Int(a.id) > Int(b.id))
+  a.truck == b.truck and a.subject is not none and a.subject == b.subject and is_later
+}
+
+// What the trucks should have done with each instruction, by its number.
+fn truck_outcomes(plan: Scenario, run: Simulation) -> List<Outcome?> {
+  var outcomes: List<Outcome?> = List.filled(plan.instructions.size, none)
+  var arrived = List<Instruction>(), shown = List<Instruction>()
+  for entry in run.log {
+    told = plan.instructions[Int(entry.chase.instruction)]
+    if entry.event is not :shown(_) | :dropped(_, _) | :copy_ignored { continue }
+    expect (entry.event is :copy_ignored) == arrived.has(told)
+    if arrived.has(told) { continue }
+
+    newer = arrived.filter(other => corrects(other, told))
+    last = shown.last_where(other => other.truck == told.truck and other.subject == told.subject)
+    outcome: Outcome = if newer.first_where(a => not newer.any(b => corrects(b, a)))
+        is some(newest) {
+      :dropped(:replaced(newest.id))
+    } else if told.deadline is some(deadline) and entry.at >= deadline + 1s {
+      :dropped(:too_late)
+    } else if told.text is none and last?.text is none {
+      :dropped(:nothing_to_withdraw)
+    } else {
+      :shown
+    }
+
+    arrived.push(told)
+    if outcome is :shown { shown.push(told) }
+    outcomes[Int(told.id)] = outcome
+  }
+
+  outcomes
+}
+
+// What a depot was handed and when, in order, going by the scenario alone.
+fn handed_in(plan: Scenario, depot: DepotId, until: Duration) -> List<(Duration, Instruction)> {
+  var handed = List<(Duration, Instruction)>(), queue = List<Instruction>(), is_up = true
+  for step in plan.steps.filter(step => step.at <= until).sorted_by(step => step.at) {
+    if step.action is :tell(via, told) and via == depot { queue.push(told) }
+    if step.action == :crash(depot) { is_up = false }
+    if step.action == :restart(depot) { is_up = true }
+    if is_up {
+      handed += replace(edit queue, []).map(told => (step.at, copy told))
+    }
+  }
+
+  handed
+}
+
+// When and why the first depot gave up an instruction, if it has.
+fn given_up(
+  plan: Scenario,
+  via: DepotId,
+  told: Instruction,
+  until: Duration,
+) -> (Duration, Outcome)? {
+  var causes = List<(Duration, Outcome)>()
+  if told.deadline is some(deadline) { causes.push((deadline + 500ms, :dropped(:too_late))) }
+  for (at, other) in handed_in(plan, via, until) {
+    if corrects(other, told) { causes.push((at, :dropped(:replaced(other.id)))) }
+  }
+
+  causes.sorted_by(cause => cause.0).first_where(cause => cause.0 <= until)
+}
+
+// The list that the report should have an instruction in, and the reason that it should give.
+fn listing(outcome: Outcome?) -> List<Text> {
+  match outcome {
+    some(:shown) => []
+    some(:dropped(:replaced(id))) => ["Dropped: replaced by #{Int(id) + 1}"]
+    some(:dropped(:too_late)) => ["Dropped: too late"]
+    some(:dropped(:nothing_to_withdraw)) => ["Dropped: nothing to withdraw"]
+    none => ["Still waiting:"]
+  }
+}
+
+fn printed_listing(lines: [Text], told: Instruction) -> List<Text> {
+  var found = List<Text>(), heading = ""
+  for line in lines {
+    if not line.starts_with(" ") { heading = line }
+    if line.starts_with("  #{Int(told.id) + 1} ") and line.cut_last(':').1 is some(reason) {
+      found.push(if heading == "Dropped:" { heading + reason } else { heading })
+    }
+  }
+
+  found
+}
+
+// Returns how many instructions are still waiting.
+fn check_against_model(plan: Scenario, run: Simulation) -> Int {
+  var lines = List<Text>(), fates = List<Outcome?>()
+  report.write(plan, run, line => lines.push(line))
+  outcomes = truck_outcomes(plan, run)
+  for (via, told) in storms.instructions(plan, run.now) {
+    storms.check_showings(plan, run, via, told)
+    storms.check_chases(plan, run, via, told)
+    (outcome, stop) = (outcomes[Int(told.id)], given_up(plan, via, told, run.now))
+    history = run.log.filter(entry => entry.chase.instruction == told.id)
+    for entry in history {
+      if entry.event is :shown(_) { expect outcome == :shown }
+      if entry.event is :dropped(reason, _) { expect outcome == :dropped(reason) }
+      if entry.event is :confirmed(heard) { expect outcome == heard and entry.depot == via }
+    }
+
+    if stop is some((at, _)) {
+      expect history.group_by(entry => entry.chase.attempt).all((_, chase) => chase[0].at <= at)
+    }
+
+    fate = outcome else stop.map(cause => cause.1)
+    expect printed_listing(lines, told) == listing(fate)
+    fates.push(fate)
+  }
+
+  (shown, waiting) = (fates.count(fate => fate == :shown), fates.count(fate => fate is none))
+  dropped = fates.size - shown - waiting
+  totals = ": {fates.size} sent, {shown} shown, {dropped} dropped, {waiting} still waiting."
+  expect lines[lines.size - 2].ends_with(totals.replace(" 0 dropped,", ""))
+  waiting
+}
+
+test "each drop is as the model says, and nothing still waits once a storm is repaired" (
+  seed: u64,
+  is_large: Bool,
+) {
+  var rng = random.new(seed)
+  depot_count = storms.draw_depot_count(edit rng, is_large)
+  var text = storms.storm(edit rng, depot_count) + corrections(edit rng, depot_count)
+  text += storms.network_repairs(depot_count)
+  for depot in 0..depot_count { text += "1:00 restart D{depot}\n" }
+
+  plan = scenario.parse(text)
+  var run = Simulation.new(plan, seed)
+  for _ in 0..4 {
+    run.run_until(run.now + 30s * rng.below(20))
+    _ = check_against_model(plan, run)
+  }
+
+  run.run_until(3h)
+  expect check_against_model(plan, run) == 0
+}
