@@ -50,7 +50,7 @@ pub type Event =
   | got_lead(from: DepotId, Pointer)
   | gave_up
   | shown(Trail)
-  | dropped(Reason, Trail)
+  | dropped(Reason, Box<Trail>)  // Unboxed, it would make every entry in the log larger.
   | copy_ignored
   | shortened(Pointer)
   | confirmed(Outcome)

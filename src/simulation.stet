@@ -18,8 +18,9 @@ pub data Site { depot: Depot, is_up: Bool = true, unsubmitted: List<Instruction>
 
 type Happening = action(Action) | arrival(Packet) | alarm(Timer)
 
-// Things that are due at the same time happen in the order that they were scheduled.
-data Scheduled { at: Duration, order: Int, happening: Happening }
+// Things that are due at the same time happen in the order that they were scheduled. A happening
+// is boxed because it's large, and the agenda moves its items often.
+data Scheduled { at: Duration, order: Int, happening: Box<Happening> }
 
 fn is_sooner(a: Scheduled, b: Scheduled) -> Bool { (a.at, a.order) < (b.at, b.order) }
 
@@ -214,7 +215,7 @@ fn Simulation.schedule(edit self, at: Duration, take happening: Happening) {
     }
   }
 
-  @agenda.push(Scheduled { at, order: @scheduled_count, happening }, is_sooner)
+  @agenda.push(Scheduled { at, order: @scheduled_count, happening: Box.of(happening) }, is_sooner)
   @scheduled_count += 1
 }
 

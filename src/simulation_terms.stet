@@ -59,7 +59,7 @@ spec fn idles_if_down(
 // The step is on the agenda, at its own time.
 spec fn Simulation.awaits(self, step: Step) -> Bool {
   any item in @agenda.items() {
-    item.at == step.at and item.happening == :action(step.action)
+    item.at == step.at and item.happening.value == :action(step.action)
   }
 }
 

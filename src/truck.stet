@@ -111,7 +111,7 @@ fn Truck.accept(edit self, ticket: Ticket, chase: Chase, now: Duration) -> List<
   event: Event = match outcome {
     _ if earlier is not none => :copy_ignored
     :shown => :shown(chase.trail)
-    :dropped(reason) => :dropped(reason, chase.trail)
+    :dropped(reason) => :dropped(reason, Box.of(chase.trail))
   }
 
   [
