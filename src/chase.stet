@@ -23,10 +23,20 @@ pub fn Instruction.is_newer_than(self, other: Instruction) -> Bool {
   (@sent_at, @id) > (other.sent_at, other.id)
 }
 
+// This is a newer instruction for the same truck, on the same subject.
+pub spec fn Instruction.replaces(self, other: Instruction) -> Bool {
+  @truck == other.truck
+    and @subject is not none
+    and @subject == other.subject
+    and (@sent_at > other.sent_at or (@sent_at == other.sent_at and Int(@id) > Int(other.id)))
+}
+
 // A deadline's own second is still in time.
 pub fn Instruction.is_late(self, now: Duration) -> Bool {
   @deadline is some(deadline) and now > deadline
 }
+
+pub spec fn Instruction.is_in_time(self, at: Duration) -> Bool { at <= (@deadline else at) }
 
 // What became of an instruction.
 pub type Outcome = shown | dropped(Reason)

@@ -1,7 +1,7 @@
 // The rules that a truck follows.
 import ./chase { Chase, Instruction, Outcome }
 import ./ids { DepotId, InstructionId, TruckId }
-import ./ledger { Ledger }
+import ./ledger { Ledger, Received }
 import ./pointers { Pointer }
 import ./protocol { Downlink, Effect, Event, Ticket }
 
@@ -29,13 +29,58 @@ pub type Truck {
   claim every id: InstructionId { (@outcomes.get(id) == :shown) == is_on(@screen, id) }
   // Nothing is wiped from the screen, to be shown again later.
   claim every method { (old @screen).is_prefix_of(@screen) }
-  // The truck never changes its mind.
+  // Nothing is shown after its deadline, or after a newer instruction on its subject has arrived.
+  claim every n, first_copy in @arrived.history {
+    if @outcomes.get(first_copy.instruction.id) == :shown {
+      first_copy.instruction.is_in_time(first_copy.at) and every earlier in 0..n {
+        not @arrived.history[earlier].instruction.replaces(first_copy.instruction)
+      }
+    }
+  }
+  // So the driver never reads an instruction below its own correction.
+  claim every later in 0..@screen.size {
+    every earlier in 0..later { not @screen[earlier].replaces(@screen[later]) }
+  }
+  claim every instruction in @screen { @arrived.has(instruction) }
+  claim every id: InstructionId {
+    @outcomes.has(id) == any first_copy in @arrived.history { first_copy.instruction.id == id }
+  }
+  claim every subject: Text { @standing.has(subject) == is_standing(@screen, subject) }
+  // The truck never changes its mind, or forgets what has arrived.
+  claim every method { (old @arrived.history).is_prefix_of(@arrived.history) }
   claim every method {
     every id, outcome in old @outcomes { @outcomes.get(id) == outcome }
   }
 
 pub spec fn is_on(screen: [Instruction], id: InstructionId) -> Bool {
   any instruction in screen { instruction.id == id }
+}
+
+// The last thing shown on this subject was a tell.
+spec fn is_standing(screen: [Instruction], subject: Str) -> Bool {
+  last = screen.last() else return false
+  if last.subject == subject {
+    last.text is not none
+  } else {
+    is_standing(screen[..screen.size - 1], subject)
+  }
+}
+
+// An instruction is dropped for the first reason that fits, or else shown.
+spec fn Truck.is_due(self, outcome: Outcome, instruction: Instruction, now: Duration) -> Bool {
+  if @arrived.has_replacement(instruction) {
+    any newer in @arrived.history {
+      outcome == :dropped(:replaced(newer.instruction.id))
+        and @arrived.is_newest_replacement(newer, instruction)
+    }
+  } else if not instruction.is_in_time(now) {
+    outcome == :dropped(:too_late)
+  } else if instruction.text is not none
+      or (instruction.subject is some(subject) and is_standing(@screen, subject)) {
+    outcome == :shown
+  } else {
+    outcome == :dropped(:nothing_to_withdraw)
+  }
 }
 
 pub fn Truck.new(id: TruckId, start: DepotId) -> Truck {
@@ -73,8 +118,13 @@ pub fn Truck.move_to(edit self, next: DepotId) -> List<Effect> {
 pub fn Truck.receive(edit self, message: Downlink, now: Duration) -> List<Effect> {
   // An instruction that catches up with its truck is judged the first time, and only then.
   claim if message is :offer(_, Chase { instruction, .. }) and instruction.truck == @id {
-    @outcomes.get(instruction.id)
-      == ((old @outcomes).get(instruction.id) else (old self).judge(instruction, now))
+    if (old @outcomes).has(instruction.id) {
+      identical(self, old self)
+    } else {
+      @outcomes.get(instruction.id) is some(outcome)
+        and (old self).is_due(outcome, instruction, now)
+        and @arrived.history == old @arrived.history + [Received { instruction, at: now }]
+    }
   }
 
   // It signs for every copy, with the whole trail that the shortcuts have to go back along.
@@ -142,6 +192,8 @@ fn Truck.take_in(edit self, instruction: Instruction, now: Duration) -> Outcome 
 }
 
 fn Truck.judge(self, instruction: Instruction, now: Duration) -> Outcome {
+  claim @is_due(result, instruction, now)
+
   if @arrived.newest_replacement(instruction) is some(newer) {
     return :dropped(:replaced(newer.instruction.id))
   }
