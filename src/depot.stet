@@ -3,7 +3,7 @@ part depot_terms
 
 import ./chase { Chase, ChaseId, Instruction, Outcome, Reason, Trail }
 import ./ids { DepotId, InstructionId, TruckId }
-import ./ledger { Ledger }
+import ./ledger { Ledger, Received }
 import ./pointers { Pointer, Pointers, only_advances }
 import ./protocol { Crosslink, Delivery, Effect, Event, Packet, Ticket, Uplink }
 import ./roads { Roads }
@@ -49,6 +49,8 @@ pub type Depot {
   claim every method except [hear_truck, hear_depot, send_shortcuts, take_shortcut] {
     every id, _ in old @outbox { @outbox.has(id) }
   }
+  // Not even a crash makes it forget what it was handed.
+  claim every method except [submit] { identical(@handed, old @handed) }
   // A retry can't start a chase's trail again. The methods left out take on new chases.
   claim every pub method except [hear_depot, submit, confirmation_due, restart] {
     every ticket, held in @held { (old @held).get(ticket)?.chase == held.chase }
@@ -62,6 +64,9 @@ pub fn Depot.new(id: DepotId, roads: Frozen<Roads>) -> Depot { Depot { id, roads
 
 // Why this depot would begin no chase for an instruction. Of two reasons, it gives the earlier.
 pub fn Depot.reason_to_drop(self, instruction: Instruction, now: Duration) -> Reason? {
+  claim (result is none) == @wants(instruction, now)
+  claim if result is some(reason) { @is_first_reason(reason, instruction, now) }
+
   match (@handed.first_replacement(instruction), instruction.is_late(now)) {
     (some(newer), true) if instruction.is_late(newer.at) => :too_late
     (some(newer), _) => :replaced(newer.instruction.id)
@@ -79,6 +84,8 @@ pub fn Depot.submit(edit self, instruction: Instruction, now: Duration) -> List<
 
   claim @outbox.get(instruction.id)?.instruction == instruction
   claim @chases_if_wanted(instruction.id, now, result) and @sends_only_first_steps(result)
+  claim @begins_only_wanted(old self, now, result)
+  claim @handed.history == old @handed.history + [Received { instruction, at: now }]
 
   @outbox[instruction.id] = Unconfirmed { instruction }
   @handed.record(instruction, now)
@@ -87,6 +94,7 @@ pub fn Depot.submit(edit self, instruction: Instruction, now: Duration) -> List<
 
 pub fn Depot.confirmation_due(edit self, chase: ChaseId, now: Duration) -> List<Effect> {
   claim every truth: Truth { stays_true(truth, old self, self, result) }
+  claim @begins_only_wanted(old self, now, result)
   claim if (old @outbox).get(chase.instruction)?.attempts == chase.attempt {
     @chases_if_wanted(chase.instruction, now, result) and @sends_only_first_steps(result)
   } else {
@@ -113,12 +121,14 @@ pub fn Depot.restart(edit self, now: Duration) -> List<Effect> {
   claim every truth: Truth { stays_true(truth, old self, self, result) }
   claim every id, _ in @outbox { @chases_if_wanted(id, now, result) }
   claim @sends_only_first_steps(result)
+  claim @begins_only_wanted(old self, now, result)
 
   var effects = List<Effect>()
   ids = @outbox.keys().sorted()
   for done, id in ids {
     invariant every earlier in 0..done { @chases_if_wanted(ids[earlier], now, effects) }
     invariant @sends_only_first_steps(effects)
+    invariant @begins_only_wanted(old self, now, effects) and identical(@handed, old @handed)
     invariant every truth: Truth { stays_true(truth, old self, self, effects) }
     invariant every kept: InstructionId { @outbox.has(kept) == (old @outbox).has(kept) }
 
@@ -263,6 +273,7 @@ pub fn Depot.answer_due(edit self, ticket: Ticket) -> List<Effect> {
 fn Depot.start_chase(edit self, id: InstructionId, now: Duration) -> List<Effect> {
   claim every truth: Truth { stays_true(truth, old self, self, result) }
   claim @chases_if_wanted(id, now, result) and @sends_only_first_steps(result)
+  claim @begins_only_wanted(old self, now, result)
   claim @id == old @id
     and identical(@pointers, old @pointers)
     and identical(@arrivals, old @arrivals)

@@ -62,10 +62,48 @@ spec fn Depot.begins_chase(self, id: InstructionId, effects: [Effect]) -> Bool {
   }
 }
 
+// The instruction is in time, and this depot has been handed nothing newer on its subject.
+pub spec fn Depot.wants(self, instruction: Instruction, now: Duration) -> Bool {
+  instruction.is_in_time(now) and not @handed.has_replacement(instruction)
+}
+
+// The reason is true, and the other one didn't come before it.
+pub spec fn Depot.is_first_reason(
+  self,
+  reason: Reason,
+  instruction: Instruction,
+  now: Duration,
+) -> Bool {
+  match reason {
+    :replaced(by) => any newer in @handed.history {
+      newer.instruction.id == by
+        and @handed.is_first_replacement(newer, instruction)
+        and instruction.is_in_time(min(newer.at, now))
+    }
+    :too_late => not instruction.is_in_time(now)
+      and if @handed.has_replacement(instruction) {
+        any newer in @handed.history {
+          @handed.is_first_replacement(newer, instruction) and not instruction.is_in_time(newer.at)
+        }
+      }
+    :nothing_to_withdraw => false
+  }
+}
+
+// Nothing that's replaced or late is sent, or is newly held to be sent after a search.
+spec fn Depot.begins_only_wanted(self, before: Depot, now: Duration, effects: [Effect]) -> Bool {
+  (every effect in effects {
+    if chase_sent(effect) is some(sent) { @wants(sent.instruction, now) }
+  })
+    and every ticket, held in @held {
+      before.held.get(ticket) == held or @wants(held.chase.instruction, now)
+    }
+}
+
 // A chase begins, unless the instruction is replaced or late.
 spec fn Depot.chases_if_wanted(self, id: InstructionId, now: Duration, effects: [Effect]) -> Bool {
   entry = @outbox.get(id) else return false
-  @reason_to_drop(entry.instruction, now) is not none or @begins_chase(id, effects)
+  if @wants(entry.instruction, now) { @begins_chase(id, effects) }
 }
 
 // Each chase that's sent takes its first step, along this depot's pointer.
@@ -86,6 +124,7 @@ spec fn Depot.is_repeat(self, chase: Chase) -> Bool {
 pub spec fn Depot.fits(self, truth: Truth) -> Bool {
   (every truck, pointer in @pointers.by_truck { truth.was_at(truck, pointer) })
     and (every _, held in @held { truth.fits_chase(held.chase) })
+    and (every given in @handed.history { truth.is_genuine(given.instruction) })
     and every id, entry in @outbox {
       entry.instruction.id == id and truth.is_genuine(entry.instruction)
     }

@@ -49,6 +49,9 @@ pub type Simulation {
   claim every truck in @trucks {
     every instruction in truck.screen { @truth().is_genuine(instruction) }
   }
+  claim every truck in @trucks {
+    every first_copy in truck.arrived.history { @truth().is_genuine(first_copy.instruction) }
+  }
   // The log tells of no delivery or drop that didn't happen.
   claim every entry in @log { @truth().fits_event(entry.chase.instruction, entry.event) }
   // No node is swapped for a fresh one, which would get around its own rules.
@@ -165,6 +168,13 @@ fn Simulation.deliver(edit self, packet: Packet) -> List<Effect> {
   proved require @truth().fits_packet(packet)
   claim @truth().fits_effects(result)
   claim if packet is :up(_, to, _) | :across(_, to, _) { idles_if_down(to, old self, self, result) }
+
+  // Whatever a screen gains is in time by the run's own clock.
+  claim every n, truck in @trucks {
+    every instruction in truck.screen {
+      (old @trucks)[n].screen.has(instruction) or instruction.is_in_time(@now)
+    }
+  }
 
   match packet {
     :up(from, to, message) => @sites[Int(to)].if_up((edit depot) => depot.hear_truck(from, message))
