@@ -69,6 +69,28 @@ fn tally(scenario: Scenario, simulation: Simulation) -> Tally {
       == (is_sent_by(scenario, simulation.now, sent) and simulation.is_on_screen(sent.instruction))
   }
 
+  // Each of the others is waiting or dropped, and not both, and each reason is true.
+  claim every sent: Sent {
+    result.waiting.has(sent)
+      == (is_sent_by(scenario, simulation.now, sent)
+        and simulation.is_waiting(sent.via, sent.instruction))
+  }
+
+  claim every sent: Sent {
+    (any (listed, _) in result.dropped { listed == sent })
+      == (is_sent_by(scenario, simulation.now, sent)
+        and not result.shown.has(sent)
+        and not result.waiting.has(sent))
+  }
+
+  claim every (sent, reason) in result.dropped {
+    simulation.is_dropped(sent.via, sent.instruction, reason)
+  }
+
+  // None is counted twice.
+  claim result.shown.size + result.dropped.size + result.waiting.size
+    == sent_by(scenario, simulation.now).size
+
   // Each that's waiting is still kept where it was handed in.
   claim every sent in result.waiting {
     simulation.sites.get(Int(sent.via)) is some(site) and site.keeps(sent.instruction)
@@ -88,6 +110,13 @@ fn tally(scenario: Scenario, simulation: Simulation) -> Tally {
 
 // What an instruction counts as, or none if it's still waiting.
 fn fate(simulation: Simulation, sent: Sent) -> Outcome? {
+  proved require simulation.accounts_for(sent.via, sent.instruction)
+  claim (result == :shown) == simulation.is_on_screen(sent.instruction)
+  claim (result is none) == simulation.is_waiting(sent.via, sent.instruction)
+  claim if result is some(:dropped(reason)) {
+    simulation.is_dropped(sent.via, sent.instruction, reason)
+  }
+
   truck = simulation.truck(sent.instruction.truck)
   if truck.outcomes.get(sent.instruction.id) is some(outcome) { return outcome }
   :dropped(try simulation.site(sent.via).depot.reason_to_drop(sent.instruction, simulation.now))

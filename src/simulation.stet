@@ -1,7 +1,7 @@
 // Runs a scenario: keeps the clock, and carries packets and timers between the nodes.
 part simulation_terms
 
-import ./chase { ChaseId, Instruction }
+import ./chase { ChaseId, Instruction, Reason }
 import ./depot { Depot, stays_true }
 import ./ids { DepotId, TruckId }
 import ./network { Network }

@@ -44,6 +44,27 @@ pub spec fn Simulation.accounts_for(self, via: DepotId, instruction: Instruction
     or (@sites.get(Int(via)) is some(site) and site.keeps(instruction))
 }
 
+// The instruction hasn't reached its truck, is still in time and isn't replaced at its first depot.
+pub spec fn Simulation.is_waiting(self, via: DepotId, instruction: Instruction) -> Bool {
+  not @has_reached_truck(instruction)
+    and @sites.get(Int(via)) is some(site)
+    and site.depot.wants(instruction, @now)
+}
+
+// The truck dropped it for this reason, or it hasn't reached the truck and its first depot did.
+pub spec fn Simulation.is_dropped(
+  self,
+  via: DepotId,
+  instruction: Instruction,
+  reason: Reason,
+) -> Bool {
+  if @has_reached_truck(instruction) {
+    @truth().outcome(instruction.id) == :dropped(reason)
+  } else {
+    @sites.get(Int(via)) is some(site) and site.depot.is_first_reason(reason, instruction, @now)
+  }
+}
+
 // A depot that was down did nothing, and nothing changed.
 spec fn idles_if_down(
   depot: DepotId,
