@@ -24,3 +24,21 @@ BEGIN {
 "$PROGRAM" week > out
 grep -qF '10000 sent, 10000 shown, 0 still waiting.' out
 [ "$(grep -c ' SHOWS ' out)" = 10000 ]
+
+# The same week, where each instruction has one of three subjects and half are due within 5 minutes.
+awk '$2 == "tell" {
+  split($1, time, ":")
+  due = time[1] * 60 + time[2] + NR % 5
+  $5 = $5 " about s" NR % 3 (NR % 2 ? sprintf(" by %d:%02d", due / 60, due % 60) : "")
+} 1' week | "$PROGRAM" > out
+shown=$(grep -c ' SHOWS ' out)
+grep -qF "10000 sent, $shown shown, $((10000 - shown)) dropped, 0 still waiting." out
+
+# One subject that's told and withdrawn 50,000 times, for a truck that nothing can reach.
+awk 'BEGIN {
+  print "road A B\ntruck T at B\n0:00 crash B"
+  for (i = 0; i < 50000; i++)
+    print i ":00 tell T via A about gate \"Go\"\n" i ":30 withdraw gate from T via A"
+}' | "$PROGRAM" > out
+grep -qF '#1 "Go" for T about gate: replaced by #2' out
+grep -qF '100000 sent, 0 shown, 99999 dropped, 1 still waiting.' out
