@@ -200,15 +200,10 @@ fn explain(reason: Reason) -> Text {
 
 // Where an instruction that's still waiting is being kept, and where its truck really is.
 fn whereabouts(scenario: Scenario, simulation: Simulation, sent: Sent) -> Text {
-  site = simulation.site(sent.via)
-  keeper = if site.depot.outbox.has(sent.instruction.id) {
-    "kept at"
-  } else if site.unsubmitted.has(sent.instruction) {
-    "not yet handed to"
-  } else {
-    panic("an instruction is kept until it has reached its truck")
-  }
+  proved require simulation.sites.get(Int(sent.via)) is some(site) and site.keeps(sent.instruction)
 
+  is_handed_in = simulation.site(sent.via).depot.outbox.has(sent.instruction.id)
+  keeper = if is_handed_in { "kept at" } else { "not yet handed to" }
   truck = sent.instruction.truck
   here = depot_status(scenario, simulation, sent.via)
   there = depot_status(scenario, simulation, simulation.truck(truck).position.depot)
