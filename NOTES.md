@@ -49,7 +49,7 @@
 - A change to the network applies to the packets sent from then on, and not to those on their way.
 - An instruction that's sent via a depot that's down is handed in when that depot restarts, and
   replaces nothing there until then. Several are handed in oldest first, so each that's in time gets
-  one chase. One that's handed in too late gets none, but still replaces the older ones.
+  a chase. One that's handed in too late gets none, but still replaces the older ones.
 - If a newer instruction is handed in during an older one's deadline second, the older is
   `replaced`. A second later, it's `too late`.
 - A deadline isn't a step, so it doesn't make a run longer.

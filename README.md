@@ -4,7 +4,7 @@
 where a truck went next, stamped with the truck's move count. An instruction chases those pointers,
 and its delivery sends a shortcut to each depot on the trail. Where the trail is broken, a depot
 asks the others within 1, 2, 4… roads for a newer pointer. The command reports each chase, each
-search and whatever is still waiting.
+search and whatever was dropped or is still waiting.
 
 ## Running it
 
@@ -66,6 +66,8 @@ and 3 if the report couldn't be written.
 | `truck T7 at York` | Declares a truck, whose move 0 is to this depot. |
 | `2:00 move T7 to Leeds` | The truck leaves its depot, and connects to this one. |
 | `9:00 tell T7 via York "Use gate 4"` | A manager hands an instruction to York. |
+| `9:00 tell T7 via York about gate by 10:30 "Use gate 4"` | The same, with a subject and a deadline. Each is optional, and they come in that order. |
+| `9:40 withdraw gate from T7 via York` | An instruction on that subject, with no text or deadline. |
 | `8:00 crash Leeds`, `9:00 restart Leeds` | A depot goes down, or comes back. |
 | `8:00 cut York Derby`, `9:00 mend York Derby` | Two depots can't reach each other, or can again. |
 | `8:00 lose 20%`, `8:00 duplicate 5%` | From now on, this share of packets is lost, or arrives twice. Both start at 0%. |
@@ -78,10 +80,32 @@ quote on its line to the last, so it can have quotes inside it.
 A line that begins with `#` is a comment. A comment needs a line of its own, and a depot's name
 can't begin with `#`. A line ends with LF, CR LF or CR.
 
+## Corrections, withdrawals and deadlines
+
+A subject is one word, matched exactly, and each truck's subjects are its own. Of two instructions
+on a subject, the newer has the later time on its line, or on a tie the later line. A deadline's own
+second is still in time. It's a mistake for a deadline to be before its line's time, or for a
+withdrawal to have no older `tell` for its truck and subject anywhere in the file.
+
+When an instruction first reaches its truck, it's dropped for the first of these reasons that fits,
+or else shown. Its first depot hears which.
+
+1. `replaced by #N`: a newer one on its subject has arrived, even if that was dropped. N is the
+   newest of those.
+2. `too late`: its deadline has passed.
+3. `nothing to withdraw`: it's a withdrawal, and the truck has shown nothing on that subject, or
+   last showed a withdrawal on it.
+
+The first depot begins no chase after the deadline, or once it has been handed a newer instruction
+on the subject, but chases that are under way run their course. An instruction that hasn't reached
+its truck when the run ends counts as dropped for whichever of those two came first, and N is then
+the first newer one that the depot was handed. The report lists every drop under `Dropped:`.
+
 ## The code
 
 src/depot.stet and src/truck.stet have the rules that each node follows, and src/protocol.stet what
-they say to each other. A node knows only the road map and what it's told. src/simulation.stet runs
+they say to each other. A node knows only the road map, the time and what it's told. Each
+keeps a ledger (src/ledger.stet), to tell which instructions are replaced. src/simulation.stet runs
 the nodes over src/network.stet. src/truth.stet and the two `_terms` files define the words that the
 claims use, and aren't built into the program. NOTES.md has the decisions that the spec left open.
 
@@ -91,12 +115,15 @@ Proved of a whole run, for any scenario, however packets are lost, repeated or d
 depots crash:
 - Every pointer that a depot has, and every hop on a chase's trail, names a depot that the truck
   really was at after that move. No pointer is lost, or replaced but by a higher move count.
-- No instruction vanishes. Each one that has been sent is on its own truck's screen, or is still
-  kept at its first depot or by the manager who's waiting for that depot to restart.
-- The report's waiting list has just the instructions that have been sent and aren't on the screen.
-  Printing that list is only tested.
-- A screen has only what the scenario sent to that truck, word for word and once each. A depot hears
-  that an instruction was delivered only if it's on that screen.
+- No instruction vanishes. Each one that has been sent has reached its own truck, or is still kept
+  at its first depot or by the manager who's waiting for that depot to restart.
+- A truck shows nothing after its deadline, or after a newer one on its subject has reached it.
+- Each instruction that has been sent counts as exactly one of shown, dropped or still waiting. It's
+  shown just if it's on the screen, and waiting just if it hasn't reached its truck, is in time and
+  isn't replaced at its first depot. A drop has the truck's reason if it reached the truck, and
+  otherwise whichever of the first depot's came first. Printing the lists and totals is only tested.
+- A screen has only what the scenario sent to that truck, word for word and once each. What a depot
+  hears, delivered or dropped, is what the truck did.
 - A depot that's down does nothing with a packet or a timer, and restarting one that's up does
   nothing.
 
@@ -113,23 +140,27 @@ Proved of each node, whatever packets it gets and in whatever order:
   same pointer is dropped.
 - A receipt sends a shortcut to every other depot on the trail, however long that is.
 - A depot begins a chase when it's given an instruction, when the latest chase's timer goes off and
-  when it restarts. Each one sets a timer for the next, of at most an hour.
-- An instruction that reaches its truck is put on the screen exactly once, and no other truck's ever
-  is. The truck answers each copy with a receipt that has its whole trail, and signs only for what's
-  on its screen.
+  when it restarts. Each one sets a timer for the next, of at most an hour. But it begins none after
+  the deadline, or once it has been handed a newer instruction on the subject, even after a crash.
+- An instruction that reaches its truck is shown or dropped exactly once, by the three rules above,
+  and no other truck's is ever shown. The truck answers each copy with a receipt that has its whole
+  trail, and says what it did with the first.
 
 The proofs start from the scenario as it was read, and go by the moves that the trucks made. They
 don't say that a run ends, or that it can't panic. Indexes and sums are checked as it runs.
 
-Only tested, by examples, by random storms on up to 40 depots, and against a plain model of runs
-without faults:
-- Once the network is sound, an instruction gets through if its first depot and its truck's are up,
-  whichever others are down. No proof says that anything is ever delivered.
+Only tested, by examples, by random storms on up to 40 depots, and against plain models of runs
+without faults and of drops in a storm:
+- Once the network is sound, an instruction with no subject or deadline gets through if its first
+  depot and its truck's are up, whichever others are down. Once all are up, none of any kind is left
+  waiting. No proof says that anything is ever delivered.
 - Whom a search asks, how it widens and who answers it.
 - The number of tries, the exact waits between tries and chases, and a truck's repeated hellos.
 - That a truck hears only the depot that it's at.
 - That moves, crashes, faults, packets and timers happen when they should, and the network's rates.
-- Reading scenarios, and the report's lines, including that it has one SHOWS line for each showing.
+- That a run tells each depot the right time, and the order of handing in after a restart.
+- Reading scenarios, including their mistakes and the times and numbers that say which is newer.
+- The report's lines, including that it has one SHOWS or DROPS line for each first arrival.
 
 A week of 400 depots, 500 trucks and 10,000 instructions (test/large.sh) takes about a second and
 100 MB, or ten seconds and 630 MB if packets take one to two minutes. Every event is kept for the
