@@ -1,9 +1,13 @@
 # Notes
 
 ## Open questions about the spec
-- **Should an instruction that comes too late still replace a withdrawal?** Here it does, as the
-  rule is "even if that was dropped". So if "Use gate 4" is shown and then withdrawn, and a late
-  "Use gate 9" overtakes the withdrawal, the truck drops both and the driver is left with gate 4.
+- **Should a hello count if other news of the same move got there first?** Here it doesn't, as a
+  hello counts only if it gives the depot a newer pointer. So the driver does wait for the timed
+  chase if, say, the hello is lost and another instruction's chase comes through before it's
+  repeated. The same goes for a move to the depot that the truck is already at, if its goodbye
+  arrives first. Counting the first hello of each move would end that wait.
+- **Should a hello begin a chase for what's late or replaced at that depot?** Here it doesn't, though
+  the depot hasn't heard that it was delivered or dropped, because rule 9 forbids it.
 
 ## Rules that must always hold
 1. A depot's pointer to a truck is replaced only by one with a higher move count.
@@ -20,6 +24,8 @@
 8. What a depot hears, delivered or dropped, is what the truck really did.
 9. A first depot begins no chase for an instruction after its deadline, or once it has been handed a
    newer one on that subject, even after a crash.
+10. A driver who pulls in at the depot that's keeping an instruction doesn't wait for that depot's
+    next timed chase: a hello that gives the depot a newer pointer begins one, unless rule 9 stops it.
 
 ## Other rules that a user would notice
 - A depot's pointers and the instructions that it was handed survive a crash. It loses the chases
@@ -40,10 +46,14 @@
 - A depot tries a pointer three times, 10 seconds apart, before it searches. Each round of a search
   takes 10 seconds, and the chase then follows the newest pointer that has come in.
 - A chase ends once a search has asked every depot in vain. The instruction's first depot begins a
-  new one after 5, 10, 20 and 40 minutes, then every hour and whenever it restarts, until it hears
-  of a delivery or a drop, or rule 9 stops it.
+  new one after 5, 10, 20 and 40 minutes, then every hour, whenever it restarts and when the truck
+  pulls in, until it hears of a delivery or a drop, or rule 9 stops it.
 - Such news stops new chases, but not one that a depot is still holding. That may try again, search
   and give up after the instruction was shown or dropped.
+- A hello that gives a depot a newer pointer counts even if it's the truck's first, for move 0, or
+  if the truck has left by the time that it arrives.
+- Instructions that a hello begins no chase for don't slow a truck's arrival, however many there are.
+- An instruction that reaches its truck too late still replaces an older withdrawal.
 - An instruction that's replaced at its first depot counts as dropped even while a chase for it is
   under way. So a longer run may report it as shown, or as dropped for the truck's own reason.
 - A change to the network applies to the packets sent from then on, and not to those on their way.
