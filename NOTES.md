@@ -6,8 +6,8 @@
   chase if, say, the hello is lost and another instruction's chase comes through before it's
   repeated. The same goes for a move to the depot that the truck is already at, if its goodbye
   arrives first. Counting the first hello of each move would end that wait.
-- **Should a hello begin a chase for what's late or replaced at that depot?** Here it doesn't, though
-  the depot hasn't heard that it was delivered or dropped, because rule 9 forbids it.
+- **Should a hello begin a chase for what's late or replaced at that depot?** Here it doesn't,
+  though the depot hasn't heard that it was delivered or dropped, because rule 9 forbids it.
 
 ## Rules that must always hold
 1. A depot's pointer to a truck is replaced only by one with a higher move count.
@@ -25,7 +25,7 @@
 9. A first depot begins no chase for an instruction after its deadline, or once it has been handed a
    newer one on that subject, even after a crash.
 10. A driver who pulls in at the depot that's keeping an instruction doesn't wait for that depot's
-    next timed chase: a hello that gives the depot a newer pointer begins one, unless rule 9 stops it.
+    next timed chase: a hello that gives the depot a newer pointer begins one, if rule 9 allows.
 
 ## Other rules that a user would notice
 - A depot's pointers and the instructions that it was handed survive a crash. It loses the chases
@@ -52,7 +52,7 @@
   and give up after the instruction was shown or dropped.
 - A hello that gives a depot a newer pointer counts even if it's the truck's first, for move 0, or
   if the truck has left by the time that it arrives.
-- Instructions that a hello begins no chase for don't slow a truck's arrival, however many there are.
+- Instructions that a hello begins no chase for don't slow a truck's arrival, however many.
 - An instruction that reaches its truck too late still replaces an older withdrawal.
 - An instruction that's replaced at its first depot counts as dropped even while a chase for it is
   under way. So a longer run may report it as shown, or as dropped for the truck's own reason.

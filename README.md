@@ -96,6 +96,10 @@ or else shown. Its first depot hears which.
 3. `nothing to withdraw`: it's a withdrawal, and the truck has shown nothing on that subject, or
    last showed a withdrawal on it.
 
+So an instruction that comes too late still replaces an older withdrawal, and the driver can be left
+with what was withdrawn. If "Use gate 4" is shown and then withdrawn, and a late "Use gate 9"
+overtakes the withdrawal, the truck drops both and the driver still has gate 4.
+
 The first depot begins no chase after the deadline, or once it has been handed a newer instruction
 on the subject, but chases that are under way run their course. An instruction that hasn't reached
 its truck when the run ends counts as dropped for whichever of those two came first, and N is then

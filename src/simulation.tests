@@ -1,3 +1,4 @@
+import ./ids { InstructionId }
 import ./samples { pointer, van }
 import ./pointers { Pointer }
 
@@ -189,4 +190,16 @@ test "a restart chases what was kept before its corrections are handed in, oldes
   starts = simulation.log.filter(entry => entry.event is :forwarded(_))
   expect starts.map(entry => (Int(entry.chase.instruction), entry.at))
     == [(0, 5h), (0, 11h + 50m), (2, 11h + 50m), (1, 11h + 50m), (1, 11h + 55m)]
+}
+
+test "a late instruction that overtakes a withdrawal leaves the driver with what was withdrawn" {
+  simulation = run([
+    `1:00 tell T via A about gate "Use gate 4"`,
+    "2:00 withdraw gate from T via B",
+    `2:00 tell T via A about gate by 2:00 "Use gate 9"`,
+  ])
+  drops =
+    simulation.log.filter_map(entry => if entry.event is :dropped(why, _) { why } else { none })
+  expect drops == [:too_late, :replaced(InstructionId(2))]
+  expect simulation.truck(van).screen.map(shown => shown.id) == [InstructionId(0)]
 }
