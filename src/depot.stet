@@ -52,7 +52,7 @@ pub type Depot {
   // Not even a crash makes it forget what it was handed.
   claim every method except [submit] { identical(@handed, old @handed) }
   // A retry can't start a chase's trail again. The methods left out take on new chases.
-  claim every pub method except [hear_depot, submit, confirmation_due, restart] {
+  claim every pub method except [hear_truck, hear_depot, submit, confirmation_due, restart] {
     every ticket, held in @held { (old @held).get(ticket)?.chase == held.chase }
   }
   // A chase counts as a repeat only once it has really arrived.
@@ -123,22 +123,10 @@ pub fn Depot.restart(edit self, now: Duration) -> List<Effect> {
   claim @sends_only_first_steps(result)
   claim @begins_only_wanted(old self, now, result)
 
-  var effects = List<Effect>()
-  ids = @outbox.keys().sorted()
-  for done, id in ids {
-    invariant every earlier in 0..done { @chases_if_wanted(ids[earlier], now, effects) }
-    invariant @sends_only_first_steps(effects)
-    invariant @begins_only_wanted(old self, now, effects) and identical(@handed, old @handed)
-    invariant every truth: Truth { stays_true(truth, old self, self, effects) }
-    invariant every kept: InstructionId { @outbox.has(kept) == (old @outbox).has(kept) }
-
-    effects += @start_chase(id, now)
-  }
-
-  effects
+  @start_chases(@outbox.keys().sorted(), now)
 }
 
-pub fn Depot.hear_truck(edit self, truck: TruckId, message: Uplink) -> List<Effect> {
+pub fn Depot.hear_truck(edit self, truck: TruckId, message: Uplink, now: Duration) -> List<Effect> {
   claim every truth: Truth {
     if truth.fits_uplink(truck, message) { stays_true(truth, old self, self, result) }
   }
@@ -148,7 +136,8 @@ pub fn Depot.hear_truck(edit self, truck: TruckId, message: Uplink) -> List<Effe
     @outbox.has(id) or (message is :receipt(_, chase, _, _) and chase.instruction.id == id)
   }
 
-  claim sends_no_chase(result)
+  // Only a hello that's news begins a chase.
+  claim if not (old self).is_arrival(truck, message) { sends_no_chase(result) }
 
   // A depot remembers what a truck tells it of where it is, or of where it went next.
   claim if message is :hello(news) | :goodbye(news) | :receipt(_, _, news, _) {
@@ -171,8 +160,10 @@ pub fn Depot.hear_truck(edit self, truck: TruckId, message: Uplink) -> List<Effe
 
   match message {
     :hello(here) => {
-      @pointers.learn(truck, here)
-      [:send(:down(@id, truck, :welcome(here.moves)))]
+      welcome: Effect = :send(:down(@id, truck, :welcome(here.moves)))
+      if not @pointers.learn(truck, here) { return [welcome] }
+      ids = @outbox.keys().filter(id => @outbox[id].instruction.truck == truck)
+      [welcome] + @start_chases(ids.sorted(), now)
     }
     :goodbye(next) => {
       @pointers.learn(truck, next)
@@ -268,6 +259,21 @@ pub fn Depot.answer_due(edit self, ticket: Ticket) -> List<Effect> {
       if can_widen { @search(ticket, chase, radius * 2) } else { [@note(chase, :gave_up)] }
     }
   }
+}
+
+fn Depot.start_chases(edit self, ids: [InstructionId], now: Duration) -> List<Effect> {
+  var effects = List<Effect>()
+  for done, id in ids {
+    invariant every earlier in 0..done { @chases_if_wanted(ids[earlier], now, effects) }
+    invariant @sends_only_first_steps(effects)
+    invariant @begins_only_wanted(old self, now, effects) and identical(@handed, old @handed)
+    invariant every truth: Truth { stays_true(truth, old self, self, effects) }
+    invariant every kept: InstructionId { @outbox.has(kept) == (old @outbox).has(kept) }
+
+    effects += @start_chase(id, now)
+  }
+
+  effects
 }
 
 fn Depot.start_chase(edit self, id: InstructionId, now: Duration) -> List<Effect> {

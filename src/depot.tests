@@ -14,7 +14,7 @@ fn new_depot() -> Depot {
 
 fn depot_knowing(known: Pointer) -> Depot {
   var depot = new_depot()
-  _ = depot.hear_truck(van, if known.depot == here { :hello(known) } else { :goodbye(known) })
+  _ = depot.hear_truck(van, if known.depot == here { :hello(known) } else { :goodbye(known) }, 0s)
   depot
 }
 
@@ -43,7 +43,7 @@ test "a repeated chase is only acknowledged" {
 
 test "a late hello doesn't undo a goodbye" {
   var depot = depot_knowing(pointer(2, 2))
-  _ = depot.hear_truck(van, :hello(pointer(1, 1)))
+  _ = depot.hear_truck(van, :hello(pointer(1, 1)), 0s)
   expect depot.pointers.get(van) == pointer(2, 2)
 }
 
@@ -67,7 +67,7 @@ test "a silent depot gets three tries, and then a search begins" {
 test "a chase follows a truck that left while it was being offered" {
   var depot = depot_knowing(pointer(1, 1))
   expect events(depot.be_chased(1)) == [:offered]
-  _ = depot.hear_truck(van, :goodbye(pointer(3, 2)))
+  _ = depot.hear_truck(van, :goodbye(pointer(3, 2)), 0s)
   expect events(depot.answer_due(first_ticket)) == [:forwarded(pointer(3, 2))]
 }
 
@@ -76,7 +76,7 @@ test "a delivery sends a shortcut to each depot on the trail" {
   chase = chase_along(0, [pointer(3, 1), pointer(2, 2), pointer(1, 3)])
   shortcut: Crosslink =
     :shortcut(Delivery { chase: chase.id(), truck: van, caught_at: pointer(1, 3), outcome: :shown })
-  expect packets(depot.hear_truck(van, :receipt(first_ticket, chase, pointer(1, 3), :shown)))
+  expect packets(depot.hear_truck(van, :receipt(first_ticket, chase, pointer(1, 3), :shown), 0s))
     == [2, 3, 0].map(to => Packet.across(here, DepotId(to), shortcut))
 }
 
@@ -199,4 +199,76 @@ test "another truck's instruction replaces nothing" {
   _ = depot.submit(about_gate(0, 1h), 1h)
   _ = depot.submit(Instruction { ..about_gate(1, 1h), truck: TruckId(1) }, 1h)
   expect events(depot.confirmation_due(attempt(1), 1h + 5m)) == [:forwarded(pointer(2, 2))]
+}
+
+fn Depot.pull_in(edit self, moves: Int, now: Duration) -> List<Effect> {
+  @hear_truck(van, :hello(pointer(1, moves)), now)
+}
+
+fn welcome(moves: Int) -> Effect { :send(:down(here, van, :welcome(moves))) }
+
+fn offered(effects: [Effect]) -> List<Int> {
+  packets(effects).filter_map(packet => {
+    if packet is :down(_, _, :offer(_, chase)) { Int(chase.instruction.id) } else { none }
+  })
+}
+
+test "a truck that pulls in is welcomed, and then offered its own instructions in their order" {
+  var depot = depot_knowing(pointer(2, 2))
+  for id in reverse 0..300 {
+    _ = depot.submit(Instruction { ..instruction(id), truck: TruckId(id % 2) }, 0s)
+  }
+
+  effects = depot.pull_in(3, 1m)
+  expect effects[0] == welcome(3)
+  expect offered(effects) == List.filled_by(150, n => 2 * n)
+  expect events(effects).size == 150
+}
+
+test "a hello's chase has the next number and its wait, and runs beside the one before" {
+  var depot = depot_knowing(pointer(2, 2))
+  _ = depot.submit(instruction(0), 0s)
+  expect depot.pull_in(3, 5s).has(:set_timer(10m, :confirmation_due(here, attempt(2))))
+  expect depot.answer_due(first_ticket).has(:note(attempt(1), here, :offered))
+  expect depot.confirmation_due(attempt(1), 5m) == []
+  expect offered(depot.confirmation_due(attempt(2), 10m + 5s)) == [0]
+}
+
+test "a repeated or overtaken hello is only welcomed" {
+  var depot = depot_knowing(pointer(2, 2))
+  _ = depot.submit(instruction(0), 0s)
+  expect offered(depot.pull_in(5, 1m)) == [0]
+  moves = each(3, 5)
+  expect depot.pull_in(moves, 1m) == [welcome(moves)]
+}
+
+test "other news that the truck is here begins no chase, and nor does the hello after it" {
+  var depot = depot_knowing(pointer(2, 2))
+  _ = depot.submit(instruction(1), 0s)
+  (news, chase) = (pointer(1, 3), chase_along(0, []))
+  delivery = Delivery { chase: chase.id(), truck: van, caught_at: news, outcome: :shown }
+  effects = match each(0..5) {
+    0 => depot.hear_truck(van, :goodbye(news), 1m)
+    1 => depot.hear_truck(van, :receipt(senders_ticket, chase, news, :shown), 1m)
+    2 => depot.hear_depot(sender, :lead(first_ticket, van, news))
+    3 => depot.hear_depot(sender, :shortcut(delivery))
+    else => depot.be_chased(3)
+  }
+
+  expect depot.pointers.get(van) == news and not offered(effects).has(1)
+  expect depot.pull_in(3, 1m) == [welcome(3)]
+}
+
+test "a hello begins no chase for what's confirmed, replaced or late, even after a crash" {
+  var depot = depot_knowing(pointer(2, 2))
+  _ = depot.submit(instruction(0), 0s)
+  for id in 1..=2 { _ = depot.submit(about_gate(id, 0s), 0s) }
+  _ = depot.submit(Instruction { ..instruction(3), deadline: 1h }, 0s)
+  outcome: Outcome = each(:shown, :dropped(:too_late))
+  delivery = Delivery { chase: attempt(1), truck: van, caught_at: pointer(2, 2), outcome }
+  _ = depot.hear_depot(DepotId(2), :shortcut(delivery))
+  if each(false, true) { _ = depot.crash() + depot.restart(1m) }
+
+  expect offered(depot.pull_in(3, 1h)) == [2, 3]
+  expect offered(depot.pull_in(4, 1h + 1s)) == [2]
 }

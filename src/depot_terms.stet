@@ -115,6 +115,11 @@ spec fn Depot.sends_only_first_steps(self, effects: [Effect]) -> Bool {
   }
 }
 
+// The message is a hello that gives this depot a newer pointer.
+spec fn Depot.is_arrival(self, truck: TruckId, message: Uplink) -> Bool {
+  message is :hello(here) and not @pointers.has_caught_up(truck, here)
+}
+
 // This chase has come here before, by the same pointer.
 spec fn Depot.is_repeat(self, chase: Chase) -> Bool {
   chase.trail.hops.last() is some(followed) and @arrivals.has((chase.id(), followed))

@@ -461,3 +461,41 @@ test "a deadline passes even if the instruction was never handed in" with scenar
       == CommandResult { stdout: never_chased_report }
   })
 }
+
+const pulling_in = """
+  road York Hull
+  truck T7 at Hull
+  2:00 move T7 to York
+  8:00 crash York
+  9:00 tell T7 via Hull "Collect 12 pallets"
+  10:20 move T7 to Hull
+  """
+
+const pulling_in_report = """
+  #1 "Collect 12 pallets" for T7, sent via Hull at 09:00:00
+    Chase 1
+      09:00:00  Hull forwards it to York (move 1)
+      09:00:10  Hull tries again
+      09:00:20  Hull tries again
+      09:00:30  Hull gets no answer from York
+      09:00:30  Hull searches within 1 road: York
+      09:00:40  Hull hears of nothing newer, and gives up
+    Chase 2 went the same way, from 09:05:00
+    Chase 3 went the same way, from 09:15:00
+    Chase 4 went the same way, from 09:35:00
+    Chase 5 went the same way, from 10:15:00
+    Chase 6
+      10:20:01  Hull offers it to T7
+      10:20:02  T7 SHOWS it. Trail: Hull
+      10:20:03  Hull hears that it was delivered
+
+  At 12:20:00: 1 sent, 1 shown, 0 still waiting.
+  Packets: 30 sent, 0 lost by the network, 0 duplicated.
+
+  """
+
+test "a truck that pulls in is handed what its depot was keeping" with scenarios {
+  with_tool(() => {
+    expect run_command("", input: pulling_in) == CommandResult { stdout: pulling_in_report }
+  })
+}

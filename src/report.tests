@@ -84,7 +84,10 @@ test "a chase is given in full if it differs from the last in only a move count"
     "2:00 crash B",
     `3:00 tell T via A "Stop"`,
   ]
-  text = report_of([steps.join("\n"), "3:02 move T to A", "3:03 move T to B"], 3h + 20m)
+
+  // A only hears the goodbye, since a hello would begin a chase.
+  visit = "3:02 lose 100%\n3:02 move T to A\n3:02 lose 0%\n3:02:30 move T to B"
+  text = report_of([steps.join("\n"), visit], 3h + 20m)
   expect text.contains("  Chase 2\n    03:05:00  A forwards it to B (move 3)\n")
   expect text.contains("  Chase 3 went the same way, from 03:15:00\n")
 }

@@ -177,7 +177,8 @@ fn Simulation.deliver(edit self, packet: Packet) -> List<Effect> {
   }
 
   match packet {
-    :up(from, to, message) => @sites[Int(to)].if_up((edit depot) => depot.hear_truck(from, message))
+    :up(from, to, message) =>
+      @sites[Int(to)].if_up((edit depot) => depot.hear_truck(from, message, @now))
     :across(from, to, message) =>
       @sites[Int(to)].if_up((edit depot) => depot.hear_depot(from, message))
     :down(from, to, message) => {

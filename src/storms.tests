@@ -11,6 +11,7 @@ import ./times
 
 pub const truck_count = 2
 const storm_seconds = 900
+const longest_delay = 44  // In seconds.
 
 // On a small map the faults often overlap, and on a large one the trails and searches are long.
 pub fn draw_depot_count(edit rng: Rng, is_large: Bool) -> Int {
@@ -33,7 +34,7 @@ pub fn storm(edit rng: Rng, depot_count: Int) -> Text {
       12 => "mend D{a} D{b}"
       13 => "lose {rng.below(70)}%"
       14 => "duplicate {rng.below(101)}%"
-      else => "delay 0s to {rng.below(45)}s"
+      else => "delay 0s to {rng.below(longest_delay + 1)}s"
     }
 
     text += "{times.format(1s * rng.below(storm_seconds))} {action}\n"
@@ -137,21 +138,55 @@ fn has_step(plan: Scenario, at: Duration, action: Action) -> Bool {
   plan.steps.has(Step { at, action })
 }
 
+// A truck's stay at a depot, and so the times when a hello for that move can arrive.
+data Visit { from: Duration, last_hello: Duration }
+
+fn visits(plan: Scenario, truck: TruckId, depot: DepotId) -> List<Visit> {
+  var found = List<Visit>(), stop = plan.starts[Int(truck)], from = 0s
+  for step in plan.steps.sorted_by(step => step.at) {
+    :move(mover, to) = step.action else continue
+    if mover != truck { continue }
+    if stop == depot {
+      found.push(Visit { from, last_hello: step.at + 1s * longest_delay })
+    }
+
+    (stop, from) = (to, step.at)
+  }
+
+  if stop == depot { found.push(Visit { from, last_hello: 1000h }) }
+  found
+}
+
 // A chase after the first begins when the last one's wait is over, or when its depot comes back.
-fn check_retry(plan: Scenario, via: DepotId, previous: Entry, first: Entry) {
+// Or else it's an offer that comes sooner, and uses up one of the truck's visits.
+fn check_retry(
+  plan: Scenario,
+  via: DepotId,
+  previous: Entry,
+  first: Entry,
+  edit unused: List<Visit>,
+) {
   wait = [5m, 10m, 20m, 40m].get(previous.chase.attempt - 1) else 1h
   came_back = has_step(plan, first.at, :restart(via))
     and (was_down(plan, via, first.at) or has_step(plan, first.at, :crash(via)))
   expect first.chase.attempt == previous.chase.attempt + 1
-  expect came_back or first.at == previous.at + wait
+  if came_back or first.at == previous.at + wait { return }
+
+  expect first.at < previous.at + wait and first.depot == via and first.event is :offered
+  unused.retain(visit => first.at <= visit.last_hello)
+  expect unused.first() is some(visit) and visit.from <= first.at
+  _ = unused.remove(0)
 }
 
 pub fn check_chases(plan: Scenario, run: Simulation, via: DepotId, instruction: Instruction) {
   history = run.log.filter(entry => entry.chase.instruction == instruction.id)
   chases = history.group_by(entry => entry.chase.attempt).values()
+  var unused = visits(plan, instruction.truck, via)
   for at, chase in chases {
     check_hops(plan, via, instruction, chase)
-    if at > 0 { check_retry(plan, via, chases[at - 1][0], chase[0]) }
+    if at > 0 {
+      check_retry(plan, via, chases[at - 1][0], chase[0], edit unused)
+    }
   }
 }
 
