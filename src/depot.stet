@@ -35,6 +35,8 @@ pub type Depot {
   roads: Frozen<Roads>,
   pub readonly pointers: Pointers = Pointers.new(),
   pub readonly outbox: Map<InstructionId, Unconfirmed> = Map(),
+  // What each truck's next hello has to look at. It takes out what's confirmed, late or replaced.
+  to_hand_over: Map<TruckId, List<InstructionId>> = Map(),
   pub readonly handed: Ledger = Ledger.new(),
   tickets_issued: Int = 0,
   held: Map<Ticket, Held> = Map(),
@@ -88,6 +90,7 @@ pub fn Depot.submit(edit self, instruction: Instruction, now: Duration) -> List<
   claim @handed.history == old @handed.history + [Received { instruction, at: now }]
 
   @outbox[instruction.id] = Unconfirmed { instruction }
+  @to_hand_over.get_or_insert(instruction.truck, []).push(instruction.id)
   @handed.record(instruction, now)
   @start_chase(instruction.id, now)
 }
@@ -105,8 +108,8 @@ pub fn Depot.confirmation_due(edit self, chase: ChaseId, now: Duration) -> List<
   if is_latest { @start_chase(chase.instruction, now) } else { [] }
 }
 
-// Forgets what's only in memory. The pointers, the outbox, the ledger and the count of tickets are
-// on disk.
+// Forgets what's only in memory. The pointers, the outbox, the lists to hand over, the ledger and
+// the count of tickets are on disk.
 pub fn Depot.crash(edit self) -> List<Effect> {
   claim every truth: Truth { stays_true(truth, old self, self, result) }
   claim sends_no_chase(result)
@@ -161,9 +164,7 @@ pub fn Depot.hear_truck(edit self, truck: TruckId, message: Uplink, now: Duratio
   match message {
     :hello(here) => {
       welcome: Effect = :send(:down(@id, truck, :welcome(here.moves)))
-      if not @pointers.learn(truck, here) { return [welcome] }
-      ids = @outbox.keys().filter(id => @outbox[id].instruction.truck == truck)
-      [welcome] + @start_chases(ids.sorted(), now)
+      if @pointers.learn(truck, here) { [welcome] + @hand_over(truck, now) } else { [welcome] }
     }
     :goodbye(next) => {
       @pointers.learn(truck, next)
@@ -259,6 +260,19 @@ pub fn Depot.answer_due(edit self, ticket: Ticket) -> List<Effect> {
       if can_widen { @search(ticket, chase, radius * 2) } else { [@note(chase, :gave_up)] }
     }
   }
+}
+
+// Begins a chase for each instruction that's waiting here for a truck that has just pulled in.
+fn Depot.hand_over(edit self, truck: TruckId, now: Duration) -> List<Effect> {
+  listed = @to_hand_over.get(truck) else return []
+  ids = listed.filter(id => @is_waiting_for(truck, id, now)).sorted()
+  @to_hand_over[truck] = ids
+  @start_chases(ids, now)
+}
+
+fn Depot.is_waiting_for(self, truck: TruckId, id: InstructionId, now: Duration) -> Bool {
+  entry = @outbox.get(id) else return false
+  entry.instruction.truck == truck and @reason_to_drop(entry.instruction, now) is none
 }
 
 fn Depot.start_chases(edit self, ids: [InstructionId], now: Duration) -> List<Effect> {

@@ -272,3 +272,12 @@ test "a hello begins no chase for what's confirmed, replaced or late, even after
   expect offered(depot.pull_in(3, 1h)) == [2, 3]
   expect offered(depot.pull_in(4, 1h + 1s)) == [2]
 }
+
+test "only a truck's first hello looks at what's no longer chased, and none at another's" {
+  var depot = depot_knowing(pointer(2, 2))
+  for id in 0..100 { _ = depot.submit(about_gate(id, 0s), 0s) }
+  _ = depot.submit(Instruction { ..instruction(100), deadline: 0s }, 0s)
+  _ = depot.submit(Instruction { ..instruction(101), truck: TruckId(1) }, 0s)
+  _ = depot.pull_in(3, 1m)
+  expect depot.to_hand_over[van] == [InstructionId(99)]
+}

@@ -42,3 +42,19 @@ awk 'BEGIN {
 }' | "$PROGRAM" > out
 grep -qF '#1 "Go" for T about gate: replaced by #2' out
 grep -qF '100000 sent, 0 shown, 99999 dropped, 1 still waiting.' out
+
+# T pulls in at A 100,000 times. A keeps 20,000 instructions for a truck that nothing can reach, and
+# 40,000 for T that are late or replaced. To look through either lot each time would take minutes.
+awk 'BEGIN {
+  print "road A B\ntruck T at B\ntruck U at B\n0:00 crash B"
+  for (i = 0; i < 20000; i++) {
+    print "0:00 tell T via A by 0:01 \"Go\"\n0:00 tell T via A about gate \"Go\""
+    print "0:00 tell U via A \"Go\""
+  }
+  for (i = 0; i < 100000; i++) {
+    time = sprintf("0:%02d:%02d", 2 + int(i / 1000 / 60), i / 1000 % 60)
+    print time " move T to B\n" time " move T to A"
+  }
+}' > arrivals
+timeout 30 "$PROGRAM" arrivals --until 0:04 > out
+grep -qF '60000 sent, 1 shown, 39999 dropped, 20000 still waiting.' out
