@@ -37,6 +37,7 @@ pub type Depot {
   pub readonly outbox: Map<InstructionId, Unconfirmed> = Map(),
   // What each truck's next hello has to look at. It takes out what's confirmed, late or replaced.
   to_hand_over: Map<TruckId, List<InstructionId>> = Map(),
+  latest_hello: ProofOnly<Duration> = proof_only(0s),  // When a list was last looked at.
   pub readonly handed: Ledger = Ledger.new(),
   tickets_issued: Int = 0,
   held: Map<Ticket, Held> = Map(),
@@ -51,6 +52,13 @@ pub type Depot {
   claim every method except [hear_truck, hear_depot, send_shortcuts, take_shortcut] {
     every id, _ in old @outbox { @outbox.has(id) }
   }
+  // Nothing that a hello should begin a chase for is missing from its truck's list.
+  claim every id, entry in @outbox {
+    if @wants(entry.instruction, @latest_hello) {
+      @to_hand_over.get(entry.instruction.truck) is some(ids) and ids.has(id)
+    }
+  }
+  claim every method except [hear_truck, hand_over] { @latest_hello == old @latest_hello }
   // Not even a crash makes it forget what it was handed.
   claim every method except [submit] { identical(@handed, old @handed) }
   // A retry can't start a chase's trail again. The methods left out take on new chases.
@@ -141,6 +149,23 @@ pub fn Depot.hear_truck(edit self, truck: TruckId, message: Uplink, now: Duratio
 
   // Only a hello that's news begins a chase.
   claim if not (old self).is_arrival(truck, message) { sends_no_chase(result) }
+
+  // It's welcomed, and no instruction that's kept for it is left to wait, if time runs forward.
+  claim if message is :hello(here) {
+    result.first() == :send(:down(@id, truck, :welcome(here.moves)))
+  }
+
+  claim if (old self).is_arrival(truck, message) and now >= old @latest_hello {
+    @hands_over(old self, truck, now, result)
+  }
+
+  claim @latest_hello <= max(old @latest_hello, now)
+  claim @sends_only_first_steps(result) and @begins_only_wanted(old self, now, result)
+
+  // Another truck's instruction keeps its count of chases, so its timer stands.
+  claim if message is :hello(_) {
+    every id, entry in old @outbox { entry.instruction.truck == truck or @outbox.get(id) == entry }
+  }
 
   // A depot remembers what a truck tells it of where it is, or of where it went next.
   claim if message is :hello(news) | :goodbye(news) | :receipt(_, _, news, _) {
@@ -264,8 +289,20 @@ pub fn Depot.answer_due(edit self, ticket: Ticket) -> List<Effect> {
 
 // Begins a chase for each instruction that's waiting here for a truck that has just pulled in.
 fn Depot.hand_over(edit self, truck: TruckId, now: Duration) -> List<Effect> {
+  claim every truth: Truth { stays_true(truth, old self, self, result) }
+  claim @latest_hello <= max(old @latest_hello, now)
+  claim if now >= old @latest_hello { @hands_over(old self, truck, now, result) }
+  claim @sends_only_first_steps(result) and @begins_only_wanted(old self, now, result)
+  claim @id == old @id
+    and identical(@pointers, old @pointers)
+    and identical(@arrivals, old @arrivals)
+  claim every id, entry in old @outbox {
+    entry.instruction.truck == truck or @outbox.get(id) == entry
+  }
+
   listed = @to_hand_over.get(truck) else return []
   ids = listed.filter(id => @is_waiting_for(truck, id, now)).sorted()
+  @latest_hello = proof_only(max(@latest_hello, now))
   @to_hand_over[truck] = ids
   @start_chases(ids, now)
 }
@@ -276,6 +313,16 @@ fn Depot.is_waiting_for(self, truck: TruckId, id: InstructionId, now: Duration) 
 }
 
 fn Depot.start_chases(edit self, ids: [InstructionId], now: Duration) -> List<Effect> {
+  claim every truth: Truth { stays_true(truth, old self, self, result) }
+  claim every id in ids { @chases_if_wanted(id, now, result) }
+  claim @sends_only_first_steps(result) and @begins_only_wanted(old self, now, result)
+  claim @id == old @id
+    and identical(@pointers, old @pointers)
+    and identical(@arrivals, old @arrivals)
+  claim every other: InstructionId {
+    ids.has(other) or @outbox.get(other) == (old @outbox).get(other)
+  }
+
   var effects = List<Effect>()
   for done, id in ids {
     invariant every earlier in 0..done { @chases_if_wanted(ids[earlier], now, effects) }

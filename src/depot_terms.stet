@@ -106,6 +106,19 @@ spec fn Depot.chases_if_wanted(self, id: InstructionId, now: Duration, effects: 
   if @wants(entry.instruction, now) { @begins_chase(id, effects) }
 }
 
+// That goes for every instruction that was in the outbox for this truck.
+spec fn Depot.hands_over(
+  self,
+  before: Depot,
+  truck: TruckId,
+  now: Duration,
+  effects: [Effect],
+) -> Bool {
+  every id, entry in before.outbox {
+    if entry.instruction.truck == truck { @chases_if_wanted(id, now, effects) }
+  }
+}
+
 // Each chase that's sent takes its first step, along this depot's pointer.
 spec fn Depot.sends_only_first_steps(self, effects: [Effect]) -> Bool {
   every effect in effects {
