@@ -65,6 +65,8 @@ pub type Depot {
   claim every pub method except [hear_truck, hear_depot, submit, confirmation_due, restart] {
     every ticket, held in @held { (old @held).get(ticket)?.chase == held.chase }
   }
+  // So that a new chase can't take the place of one that's under way.
+  claim every ticket, _ in @held { Int(ticket) <= @tickets_issued }
   // A chase counts as a repeat only once it has really arrived.
   claim every pub method except [hear_depot] {
     every arrival in @arrivals { (old @arrivals).has(arrival) }
@@ -166,6 +168,10 @@ pub fn Depot.hear_truck(edit self, truck: TruckId, message: Uplink, now: Duratio
   claim if message is :hello(_) {
     every id, entry in old @outbox { entry.instruction.truck == truck or @outbox.get(id) == entry }
   }
+
+  // A hello leaves each chase that's under way as it was, and nothing else takes on a new one.
+  claim if message is :hello(_) { @holds_all_of(old self) }
+  claim if not (old self).is_arrival(truck, message) { (old self).holds_all_of(self) }
 
   // A depot remembers what a truck tells it of where it is, or of where it went next.
   claim if message is :hello(news) | :goodbye(news) | :receipt(_, _, news, _) {
@@ -291,6 +297,7 @@ pub fn Depot.answer_due(edit self, ticket: Ticket) -> List<Effect> {
 fn Depot.hand_over(edit self, truck: TruckId, now: Duration) -> List<Effect> {
   claim every truth: Truth { stays_true(truth, old self, self, result) }
   claim @latest_hello <= max(old @latest_hello, now)
+  claim @holds_all_of(old self)
   claim if now >= old @latest_hello { @hands_over(old self, truck, now, result) }
   claim @sends_only_first_steps(result) and @begins_only_wanted(old self, now, result)
   claim @id == old @id
@@ -315,6 +322,7 @@ fn Depot.is_waiting_for(self, truck: TruckId, id: InstructionId, now: Duration) 
 fn Depot.start_chases(edit self, ids: [InstructionId], now: Duration) -> List<Effect> {
   claim every truth: Truth { stays_true(truth, old self, self, result) }
   claim every id in ids { @chases_if_wanted(id, now, result) }
+  claim @holds_all_of(old self)
   claim @sends_only_first_steps(result) and @begins_only_wanted(old self, now, result)
   claim @id == old @id
     and identical(@pointers, old @pointers)
@@ -326,7 +334,7 @@ fn Depot.start_chases(edit self, ids: [InstructionId], now: Duration) -> List<Ef
   var effects = List<Effect>()
   for done, id in ids {
     invariant every earlier in 0..done { @chases_if_wanted(ids[earlier], now, effects) }
-    invariant @sends_only_first_steps(effects)
+    invariant @sends_only_first_steps(effects) and @holds_all_of(old self)
     invariant @begins_only_wanted(old self, now, effects) and identical(@handed, old @handed)
     invariant every truth: Truth { stays_true(truth, old self, self, effects) }
     invariant every kept: InstructionId { @outbox.has(kept) == (old @outbox).has(kept) }
@@ -340,7 +348,7 @@ fn Depot.start_chases(edit self, ids: [InstructionId], now: Duration) -> List<Ef
 fn Depot.start_chase(edit self, id: InstructionId, now: Duration) -> List<Effect> {
   claim every truth: Truth { stays_true(truth, old self, self, result) }
   claim @chases_if_wanted(id, now, result) and @sends_only_first_steps(result)
-  claim @begins_only_wanted(old self, now, result)
+  claim @begins_only_wanted(old self, now, result) and @holds_all_of(old self)
   claim @id == old @id
     and identical(@pointers, old @pointers)
     and identical(@arrivals, old @arrivals)
@@ -380,6 +388,7 @@ fn Depot.next_step(self, ticket: Ticket, chase: Chase) -> Packet? {
 }
 
 fn Depot.pass_on(edit self, ticket: Ticket, chase: Chase, tries: Int) -> List<Effect> {
+  proved require Int(ticket) <= @tickets_issued
   claim every truth: Truth {
     if truth.fits_chase(chase) { stays_true(truth, old self, self, result) }
   }
@@ -401,6 +410,8 @@ fn Depot.pass_on(edit self, ticket: Ticket, chase: Chase, tries: Int) -> List<Ef
 
 // The nearer depots are asked again in each round, in case a packet was lost.
 fn Depot.search(edit self, ticket: Ticket, chase: Chase, radius: Int) -> List<Effect> {
+  proved require Int(ticket) <= @tickets_issued
+
   asked = @roads.around(@id, radius)
   query: Crosslink = :query(ticket, chase.instruction.truck, @pointer_for(chase))
   timer = @hold(ticket, chase, :searching(radius, asked.size))
@@ -446,6 +457,8 @@ fn Depot.take_shortcut(edit self, delivery: Delivery) -> List<Effect> {
 
 // Keeps the chase until it's answered for, or the timer that this returns goes off.
 fn Depot.hold(edit self, ticket: Ticket, chase: Chase, stage: Stage) -> Effect {
+  proved require Int(ticket) <= @tickets_issued
+
   @held[ticket] = Held { chase, tried: @pointer_for(chase), stage }
   :set_timer(patience, :answer_due(@id, ticket))
 }

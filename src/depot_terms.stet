@@ -128,6 +128,11 @@ spec fn Depot.sends_only_first_steps(self, effects: [Effect]) -> Bool {
   }
 }
 
+// Each chase that the other holds is held here too, at the same stage.
+spec fn Depot.holds_all_of(self, other: Depot) -> Bool {
+  every ticket, held in other.held { @held.get(ticket) == held }
+}
+
 // The message is a hello that gives this depot a newer pointer.
 spec fn Depot.is_arrival(self, truck: TruckId, message: Uplink) -> Bool {
   message is :hello(here) and not @pointers.has_caught_up(truck, here)
