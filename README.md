@@ -105,6 +105,18 @@ on the subject, but chases that are under way run their course. An instruction t
 its truck when the run ends counts as dropped for whichever of those two came first, and N is then
 the first newer one that the depot was handed. The report lists every drop under `Dropped:`.
 
+## When a truck pulls in
+
+A depot that hears a truck's hello welcomes it, and at once begins a new chase for each instruction
+for that truck that was handed in there, in number order. It leaves out those that it has heard were
+delivered or dropped, and those that are late or replaced there.
+
+That's an ordinary chase with the next number, and any that's under way runs its course beside it.
+The wait for the following chase is the usual one for that number, and runs from the hello.
+
+A hello counts only if it gives the depot a newer pointer. One that's repeated, or overtaken by
+other news of that move or a later one, begins nothing, and nor does that other news.
+
 ## The code
 
 src/depot.stet and src/truck.stet have the rules that each node follows, and src/protocol.stet what
@@ -143,9 +155,13 @@ Proved of each node, whatever packets it gets and in whatever order:
   than the trail. Otherwise the depot reports a search. Only a chase that has already come by the
   same pointer is dropped.
 - A receipt sends a shortcut to every other depot on the trail, however long that is.
-- A depot begins a chase when it's given an instruction, when the latest chase's timer goes off and
-  when it restarts. Each one sets a timer for the next, of at most an hour. But it begins none after
-  the deadline, or once it has been handed a newer instruction on the subject, even after a crash.
+- A depot begins a chase when it's given an instruction, when the latest chase's timer goes off,
+  when it restarts and when the truck's hello gives it a newer pointer. Each one sets a timer for
+  the next, of at most an hour. But it begins none after the deadline, or once it has been handed a
+  newer instruction on the subject, even after a crash. That a hello misses none of its truck's
+  instructions is proved so long as the depot's clock doesn't run backward.
+- A depot welcomes each hello first. A hello changes neither the chases that are under way nor the
+  count of chases for another truck's instruction. Nothing else that a truck says begins a chase.
 - An instruction that reaches its truck is shown or dropped exactly once, by the three rules above,
   and no other truck's is ever shown. The truck answers each copy with a receipt that has its whole
   trail, and says what it did with the first.
@@ -158,6 +174,8 @@ without faults and of drops in a storm:
 - Once the network is sound, an instruction with no subject or deadline gets through if its first
   depot and its truck's are up, whichever others are down. Once all are up, none of any kind is left
   waiting. No proof says that anything is ever delivered.
+- If no packet is lost or slow, a driver who pulls in from elsewhere at a depot that's up has all
+  that's waiting there within two seconds. The order and the numbers of a hello's chases.
 - Whom a search asks, how it widens and who answers it.
 - The number of tries, the exact waits between tries and chases, and a truck's repeated hellos.
 - That a truck hears only the depot that it's at.
@@ -168,4 +186,6 @@ without faults and of drops in a storm:
 
 A week of 400 depots, 500 trucks and 10,000 instructions (test/large.sh) takes about a second and
 100 MB, or ten seconds and 630 MB if packets take one to two minutes. Every event is kept for the
-report, so memory grows with the length of a run.
+report, so memory grows with the length of a run. The same script has a truck pull in 100,000 times
+at a depot that keeps 60,000 instructions that are late, replaced or for another truck, which takes
+about half a second.
