@@ -152,16 +152,19 @@ Proved of each node, whatever packets it gets and in whatever order:
   the trail that the chase came with. That holds for repeated tries too. If a lost or late answer
   splits a chase, each copy has a trail of its own.
 - A chase that arrives is sent on if the depot's pointer says that the truck is here, or is newer
-  than the trail. Otherwise the depot reports a search. Only a chase that has already come by the
-  same pointer is dropped.
+  than the trail. Otherwise the depot reports a search. It ignores a chase only if that one has
+  already come by the same pointer.
 - A receipt sends a shortcut to every other depot on the trail, however long that is.
-- A depot begins a chase when it's given an instruction, when the latest chase's timer goes off,
-  when it restarts and when the truck's hello gives it a newer pointer. Each one sets a timer for
-  the next, of at most an hour. But it begins none after the deadline, or once it has been handed a
-  newer instruction on the subject, even after a crash. That a hello misses none of its truck's
-  instructions is proved so long as the depot's clock doesn't run backward.
-- A depot welcomes each hello first. A hello changes neither the chases that are under way nor the
-  count of chases for another truck's instruction. Nothing else that a truck says begins a chase.
+- A depot begins a chase when it's handed an instruction. While it keeps that instruction, it begins
+  another when the latest chase's timer goes off, and when it restarts. Each chase sets a timer of
+  at most an hour.
+- A hello that gives a depot a newer pointer begins a chase for each instruction that it keeps for
+  that truck, provided that its clock never runs backward. No other hello begins one, and nor does a
+  goodbye or a receipt.
+- The exception to those two rules is proved too: a depot begins no chase after the deadline, or
+  once it has been handed a newer instruction on the subject, even after a crash.
+- A depot answers each hello with a welcome, before anything else. A hello doesn't cancel or restart
+  a chase that's under way, or put off the next chase for another truck's instruction.
 - An instruction that reaches its truck is shown or dropped exactly once, by the three rules above,
   and no other truck's is ever shown. The truck answers each copy with a receipt that has its whole
   trail, and says what it did with the first.
@@ -174,9 +177,14 @@ without faults and of drops in a storm:
 - Once the network is sound, an instruction with no subject or deadline gets through if its first
   depot and its truck's are up, whichever others are down. Once all are up, none of any kind is left
   waiting. No proof says that anything is ever delivered.
-- If no packet is lost or slow, a driver who pulls in from elsewhere at a depot that's up has all
-  that's waiting there within two seconds. The order and the numbers of a hello's chases.
+- If every packet arrives, and takes exactly one second, a driver who pulls in from elsewhere at a
+  depot that's up, and stays, has all that's waiting there within two seconds. If delays vary at
+  all, other news can overtake the hello, and the driver may wait up to an hour for the timed chase.
+- That a hello begins chases only for its own truck, and in number order.
+- That each new chase has the next number, and that a depot begins no more once it has heard of a
+  delivery or a drop.
 - Whom a search asks, how it widens and who answers it.
+- That a depot which gets no answer tries again, and then searches.
 - The number of tries, the exact waits between tries and chases, and a truck's repeated hellos.
 - That a truck hears only the depot that it's at.
 - That moves, crashes, faults, packets and timers happen when they should, and the network's rates.
