@@ -62,3 +62,55 @@ Each follows the rules as written, and could hurt a user. Worst first. A `/` is 
 6. **A hello hands over in the file's order, and not the order of sending.** `road A B` /
    `truck T at B` / `0:30 crash B` / `1:30 tell T via A "Second"` / `1:00 tell T via A "First"` /
    `2:00 move T to A`. "Second" is offered first, as the ticket's "number order" asks.
+
+## 2027-01-07, a second look at the same program
+
+**No bug found.** This review went where the one above didn't.
+
+### What was tried
+- 20,000 random faulty scenarios on up to 30 depots, checked by a separate script:
+  - Each search asks the nearest depots by road, doubles its radius on time, and gives up only
+    after asking them all. Two more tries come before each "gets no answer".
+  - With other depots down for good, and packets taking up to 5 minutes, a plain instruction gets
+    through if its first depot and its truck's are up.
+  - Stopping early with `--until` gives the start of the longer run's chases. Reordering the lines
+    changes nothing, so long as the tells and the ties keep their order.
+  - The build before the ticket gives the same bytes until a first depot begins an extra chase for
+    a truck that has pulled in. In 9,889 runs a truck visits a first depot and nothing differs.
+- Speed: a week of 100,000 instructions in which no hello begins a chase takes 5 to 6 s, with either
+  build. 100,000 depots, 200,000 instructions queued for a restart, 2,000 restarts past 50,000 late
+  instructions and a 10 MB text each took under 6 s. The heaviest run was a week of 1,000
+  instructions on 400 depots with `lose 80%`: 23 s and 2 GB, for 108 million packets.
+- Text: keywords as names, emoji, right-to-left text, no-break spaces, UTF-16 and odd numbers. Also
+  a slow pipe, closed standard streams, and a report appended to its own scenario.
+
+### For the owner to decide
+Each follows the rules as written, and could hurt a user. Worst first, numbered on from those above.
+
+7. **A restart can give the driver an instruction that was corrected an hour before.** `road A B` /
+   `truck T at B` / `0:30 cut A B` / `1:00 tell T via A about gate "Use gate 4"` / `1:30 crash A` /
+   `2:00 tell T via A about gate by 2:30 "Use gate 9"` / `3:00 mend A B` / `3:00 restart A`. The
+   driver is shown gate 4 at 3:00:12, and nothing after it. A chases what it kept before it's handed
+   the correction, which is too late for a chase of its own. Should the handing in come first?
+
+8. **A hello from a truck that doesn't stay can cost a deadline.** `road A B` / `truck T at B` /
+   `0:30 crash B` / `1:00 tell T via A by 4:00 "Go"` / `3:10 move T to A` / `3:10:01 move T to B` /
+   `3:12 restart B`. The hello's chase misses T, and puts the next off from 3:15 to 4:10, so "Go" is
+   dropped as too late. Before the ticket it was shown at 3:15:02. The ticket asks for the new wait.
+
+9. **A comment after a line can still be read as part of it, with no warning.** README.md says that
+   a comment needs its own line, and most others are refused. Should these be too?
+   - `road York Leeds# the north` / `road Derby Stoke# the south` / `truck T at Derby` /
+     `1:00 tell T via York "Go"`. York finds T by way of a depot called `the`, though no real road
+     joins the two. The same happens with a no-break space before each `#`, which looks just like
+     the form that's refused.
+   - `1:00 tell T via A "Use gate 4" # was "Use gate 9"` has the text
+     `Use gate 4" # was "Use gate 9`.
+
+10. **A delivery can strand the next instruction.** `road A B C` / `truck T at A` /
+    `1:00 move T to B` / `2:00 move T to C` / `3:00 tell T via A "One"` / `4:00 cut A C` /
+    `5:00 tell T via A "Two"`. "Two" is still waiting at 24:00, as the shortcut from "One" leads
+    into the cut. Without "One", it's shown in three seconds. This is case 3's rule.
+
+11. **The report spoils some ordinary text.** A tab in an instruction is printed as U+FFFD, as
+    NOTES.md says. So is the invisible right-to-left mark (U+200F) of Hebrew or Arabic text.
