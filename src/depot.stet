@@ -38,6 +38,7 @@ pub type Depot {
   // What each truck's next hello has to look at. It takes out what's confirmed, late or replaced.
   to_hand_over: Map<TruckId, List<InstructionId>> = Map(),
   latest_hello: ProofOnly<Duration> = proof_only(0s),  // When a list was last looked at.
+  hellos_heard: ProofOnly<List<(TruckId, Int)>> = proof_only([]),  // With their move counts.
   pub readonly handed: Ledger = Ledger.new(),
   tickets_issued: Int = 0,
   held: Map<Ticket, Held> = Map(),
@@ -59,6 +60,10 @@ pub type Depot {
     }
   }
   claim every method except [hear_truck, hand_over] { @latest_hello == old @latest_hello }
+  claim every (truck, moves) in @hellos_heard {
+    @pointers.get(truck) is some(known) and known.moves >= moves
+  }
+  claim every method except [hear_truck] { @hellos_heard == old @hellos_heard }
   // Not even a crash makes it forget what it was handed.
   claim every method except [submit] { identical(@handed, old @handed) }
   // A retry can't start a chase's trail again. The methods left out take on new chases.
@@ -149,7 +154,10 @@ pub fn Depot.hear_truck(edit self, truck: TruckId, message: Uplink, now: Duratio
     @outbox.has(id) or (message is :receipt(_, chase, _, _) and chase.instruction.id == id)
   }
 
-  // Only a hello that's news begins a chase.
+  claim @hellos_heard
+    == old @hellos_heard + if message is :hello(here) { [(truck, here.moves)] } else { [] }
+
+  // Only the first hello of a move begins a chase, and not once a later move is known.
   claim if not (old self).is_arrival(truck, message) { sends_no_chase(result) }
 
   // It's welcomed, and no instruction that's kept for it is left to wait, if time runs forward.
@@ -194,6 +202,7 @@ pub fn Depot.hear_truck(edit self, truck: TruckId, message: Uplink, now: Duratio
 
   match message {
     :hello(here) => {
+      @hellos_heard = proof_only(@hellos_heard + [(truck, here.moves)])
       welcome: Effect = :send(:down(@id, truck, :welcome(here.moves)))
       if @pointers.learn(truck, here) { [welcome] + @hand_over(truck, now) } else { [welcome] }
     }

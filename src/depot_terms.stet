@@ -133,9 +133,12 @@ spec fn Depot.holds_all_of(self, other: Depot) -> Bool {
   every ticket, held in other.held { @held.get(ticket) == held }
 }
 
-// The message is a hello that gives this depot a newer pointer.
+// The message is the first hello that this depot has heard for its move, and it knows of no later
+// move. Other news of the same move makes no difference.
 spec fn Depot.is_arrival(self, truck: TruckId, message: Uplink) -> Bool {
-  message is :hello(here) and not @pointers.has_caught_up(truck, here)
+  message is :hello(here)
+    and not @hellos_heard.has((truck, here.moves))
+    and if @pointers.get(truck) is some(known) { known.moves <= here.moves }
 }
 
 // This chase has come here before, by the same pointer.

@@ -170,39 +170,42 @@ test "each drop is as the model says, and nothing still waits once a storm is re
   expect check_against_model(plan, run) == 0
 }
 
-// The truck's hello at this move is heard a second later, and an offer a second after that.
-fn is_undisturbed(plan: Scenario, move: Step, truck: TruckId, depot: DepotId) -> Bool {
-  steps = plan.steps.filter(step => step.at <= move.at + 2s).sorted_by(step => step.at)
+// From this move until `end`, the truck stays at the depot and the depot is up.
+fn is_undisturbed(
+  plan: Scenario,
+  move: Step,
+  truck: TruckId,
+  depot: DepotId,
+  end: Duration,
+) -> Bool {
+  steps = plan.steps.filter(step => step.at <= end).sorted_by(step => step.at)
   moves = steps.filter(step => step.action is :move(mover, _) and mover == truck)
   switches = steps.filter(step => step.action is :crash(at) | :restart(at) and at == depot)
-  earlier = moves.filter(step => step.at < move.at)
-  was_here = earlier.last()?.action == move.action
-    or (earlier.is_empty() and plan.starts[Int(truck)] == depot)
   is_up = if switches.last() is some(last) {
     last.action is :restart(_) and last.at <= move.at
   } else {
     true
   }
 
-  is_up and not was_here and moves.size == earlier.size + 1
+  is_up and moves.last() == move
 }
 
-test "if no packet is lost or slow, a driver who pulls in has all that was kept in 2 seconds" (
-  seed: u64,
-) {
+test "if no packet is lost, a driver who pulls in waits only for a hello and an offer" (seed: u64) {
   var rng = random.new(seed)
   depot_count = storms.draw_depot_count(edit rng, is_large: false)
   text = storms.storm(edit rng, depot_count) + corrections(edit rng, depot_count)
   lines = text.lines().filter(line => not line.contains(" lose ") and not line.contains(" delay "))
-  plan = scenario.parse(lines.join("\n"))
+  (shortest, longest) = each((1, 1), (0, 1), (0, 20))
+  plan = scenario.parse("0:00 delay {shortest}s to {longest}s\n" + lines.join("\n"))
   var run = Simulation.new(plan, seed)
   for step in plan.steps.sorted_by(step => step.at) {
     :move(truck, depot) = step.action else continue
-    if not is_undisturbed(plan, step, truck, depot) { continue }
+    (heard_by, offered_by) = (step.at + 1s * longest, step.at + 2s * longest)
+    if not is_undisturbed(plan, step, truck, depot, offered_by) { continue }
 
-    run.run_until(step.at + 2s)
+    run.run_until(offered_by)
     for (_, told) in handed_in(plan, depot, step.at) {
-      if told.truck == truck and given_up(plan, depot, told, step.at + 1s) is none {
+      if told.truck == truck and given_up(plan, depot, told, heard_by) is none {
         expect run.truck(truck).outcomes.has(told.id)
       }
     }
