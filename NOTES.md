@@ -1,11 +1,6 @@
 # Notes
 
 ## Open questions about the spec
-- **Should a hello count if other news of the same move got there first?** Here it doesn't, as a
-  hello counts only if it gives the depot a newer pointer. So the driver does wait for the timed
-  chase if, say, the hello is lost and another instruction's chase comes through before it's
-  repeated. The same goes for a move to the depot that the truck is already at, if its goodbye
-  arrives first. Counting the first hello of each move would end that wait.
 - **Should a hello begin a chase for what's late or replaced at that depot?** Here it doesn't,
   though the depot hasn't heard that it was delivered or dropped, because rule 9 forbids it.
 
@@ -25,7 +20,8 @@
 9. A first depot begins no chase for an instruction after its deadline, or once it has been handed a
    newer one on that subject, even after a crash.
 10. A driver who pulls in at the depot that's keeping an instruction doesn't wait for that depot's
-    next timed chase: a hello that gives the depot a newer pointer begins one, if rule 9 allows.
+    next timed chase, in whatever order the packets come. The first hello that the depot hears for a
+    move begins one, if rule 9 allows and it knows of no later move.
 
 ## Other rules that a user would notice
 - A depot's pointers and the instructions that it was handed survive a crash. It loses the chases
@@ -50,8 +46,7 @@
   pulls in, until it hears of a delivery or a drop, or rule 9 stops it.
 - Such news stops new chases, but not one that a depot is still holding. That may try again, search
   and give up after the instruction was shown or dropped.
-- A hello that gives a depot a newer pointer counts even if it's the truck's first, for move 0, or
-  if the truck has left by the time that it arrives.
+- A hello counts even if it's for move 0, or if the truck has left and the depot doesn't know yet.
 - Instructions that a hello begins no chase for don't slow a truck's arrival, however many.
 - An instruction that reaches its truck too late still replaces an older withdrawal.
 - An instruction that's replaced at its first depot counts as dropped even while a chase for it is

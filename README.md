@@ -114,8 +114,9 @@ delivered or dropped, and those that are late or replaced there.
 That's an ordinary chase with the next number, and any that's under way runs its course beside it.
 The wait for the following chase is the usual one for that number, and runs from the hello.
 
-A hello counts only if it gives the depot a newer pointer. One that's repeated, or overtaken by
-other news of that move or a later one, begins nothing, and nor does that other news.
+The first hello that a depot hears for each move counts, even if other news of that move got there
+first, unless the depot already knows of a later move. A repeat begins nothing, even after a crash,
+and nor does any other news.
 
 ## The code
 
@@ -158,9 +159,9 @@ Proved of each node, whatever packets it gets and in whatever order:
 - A depot begins a chase when it's handed an instruction. While it keeps that instruction, it begins
   another when the latest chase's timer goes off, and when it restarts. Each chase sets a timer of
   at most an hour.
-- A hello that gives a depot a newer pointer begins a chase for each instruction that it keeps for
-  that truck, provided that its clock never runs backward. No other hello begins one, and nor does a
-  goodbye or a receipt.
+- The first hello that a depot hears for a move, if it knows of no later one, begins a chase for
+  each instruction that it keeps for that truck, provided that its clock never runs backward. No
+  other hello begins one, even after a crash, and nor does a goodbye or a receipt.
 - The exception to those two rules is proved too: a depot begins no chase after the deadline, or
   once it has been handed a newer instruction on the subject, even after a crash.
 - A depot answers each hello with a welcome, before anything else. A hello doesn't cancel or restart
@@ -177,9 +178,8 @@ without faults and of drops in a storm:
 - Once the network is sound, an instruction with no subject or deadline gets through if its first
   depot and its truck's are up, whichever others are down. Once all are up, none of any kind is left
   waiting. No proof says that anything is ever delivered.
-- If every packet arrives, and takes exactly one second, a driver who pulls in from elsewhere at a
-  depot that's up, and stays, has all that's waiting there within two seconds. If delays vary at
-  all, other news can overtake the hello, and the driver may wait up to an hour for the timed chase.
+- If no packet is lost, a driver who pulls in at a depot that's up, and stays, has all that's
+  waiting there in the time that a hello and an offer take, in whatever order the packets come.
 - That a hello begins chases only for its own truck, and in number order.
 - That each new chase has the next number, and that a depot begins no more once it has heard of a
   delivery or a drop.

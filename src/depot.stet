@@ -38,7 +38,8 @@ pub type Depot {
   // What each truck's next hello has to look at. It takes out what's confirmed, late or replaced.
   to_hand_over: Map<TruckId, List<InstructionId>> = Map(),
   latest_hello: ProofOnly<Duration> = proof_only(0s),  // When a list was last looked at.
-  hellos_heard: ProofOnly<List<(TruckId, Int)>> = proof_only([]),  // With their move counts.
+  greeted: Pointers = Pointers.new(),  // The newest hello from each truck.
+  hellos_heard: ProofOnly<List<(TruckId, Int)>> = proof_only([]),  // All, by their move counts.
   pub readonly handed: Ledger = Ledger.new(),
   tickets_issued: Int = 0,
   held: Map<Ticket, Held> = Map(),
@@ -60,8 +61,12 @@ pub type Depot {
     }
   }
   claim every method except [hear_truck, hand_over] { @latest_hello == old @latest_hello }
+  // The newest hello is enough to tell a first one from a repeat, even after a crash.
   claim every (truck, moves) in @hellos_heard {
-    @pointers.get(truck) is some(known) and known.moves >= moves
+    @greeted.get(truck) is some(newest) and newest.moves >= moves
+  }
+  claim every truck, newest in @greeted.by_truck {
+    @hellos_heard.has((truck, newest.moves)) and @pointers.has_caught_up(truck, newest)
   }
   claim every method except [hear_truck] { @hellos_heard == old @hellos_heard }
   // Not even a crash makes it forget what it was handed.
@@ -123,8 +128,8 @@ pub fn Depot.confirmation_due(edit self, chase: ChaseId, now: Duration) -> List<
   if is_latest { @start_chase(chase.instruction, now) } else { [] }
 }
 
-// Forgets what's only in memory. The pointers, the outbox, the lists to hand over, the ledger and
-// the count of tickets are on disk.
+// Forgets what's only in memory. The pointers, the newest hellos, the outbox, the lists to hand
+// over, the ledger and the count of tickets are on disk.
 pub fn Depot.crash(edit self) -> List<Effect> {
   claim every truth: Truth { stays_true(truth, old self, self, result) }
   claim sends_no_chase(result)
@@ -202,9 +207,12 @@ pub fn Depot.hear_truck(edit self, truck: TruckId, message: Uplink, now: Duratio
 
   match message {
     :hello(here) => {
+      has_moved_on = @pointers.get(truck) is some(known) and known.is_newer_than(here)
+      @pointers.learn(truck, here)
+      is_first = @greeted.learn(truck, here)
       @hellos_heard = proof_only(@hellos_heard + [(truck, here.moves)])
       welcome: Effect = :send(:down(@id, truck, :welcome(here.moves)))
-      if @pointers.learn(truck, here) { [welcome] + @hand_over(truck, now) } else { [welcome] }
+      if is_first and not has_moved_on { [welcome] + @hand_over(truck, now) } else { [welcome] }
     }
     :goodbye(next) => {
       @pointers.learn(truck, next)

@@ -234,15 +234,24 @@ test "a hello's chase has the next number and its wait, and runs beside the one 
   expect offered(depot.confirmation_due(attempt(2), 10m + 5s)) == [0]
 }
 
-test "a repeated or overtaken hello is only welcomed" {
+test "a repeated or overtaken hello is only welcomed, even after a crash" {
   var depot = depot_knowing(pointer(2, 2))
   _ = depot.submit(instruction(0), 0s)
   expect offered(depot.pull_in(5, 1m)) == [0]
+  if each(false, true) { _ = depot.crash() + depot.restart(1m) }
+
   moves = each(3, 5)
   expect depot.pull_in(moves, 1m) == [welcome(moves)]
 }
 
-test "other news that the truck is here begins no chase, and nor does the hello after it" {
+test "a move's first hello is only welcomed if a later move is known, wherever that was to" {
+  var depot = depot_knowing(pointer(2, 2))
+  _ = depot.submit(instruction(0), 0s)
+  _ = depot.hear_truck(van, :goodbye(pointer(each(1, 2), 4)), 1m)
+  expect depot.pull_in(3, 1m) == [welcome(3)]
+}
+
+test "other news that the truck is here begins no chase, but the hello after it does" {
   var depot = depot_knowing(pointer(2, 2))
   _ = depot.submit(instruction(1), 0s)
   (news, chase) = (pointer(1, 3), chase_along(0, []))
@@ -256,6 +265,7 @@ test "other news that the truck is here begins no chase, and nor does the hello 
   }
 
   expect depot.pointers.get(van) == news and not offered(effects).has(1)
+  expect offered(depot.pull_in(3, 1m)) == [1]
   expect depot.pull_in(3, 1m) == [welcome(3)]
 }
 
