@@ -91,7 +91,12 @@ pub spec fn Depot.is_first_reason(
 }
 
 // Nothing that's replaced or late is sent, or is newly held to be sent after a search.
-spec fn Depot.begins_only_wanted(self, before: Depot, now: Duration, effects: [Effect]) -> Bool {
+pub spec fn Depot.begins_only_wanted(
+  self,
+  before: Depot,
+  now: Duration,
+  effects: [Effect],
+) -> Bool {
   (every effect in effects {
     if chase_sent(effect) is some(sent) { @wants(sent.instruction, now) }
   })

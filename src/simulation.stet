@@ -253,6 +253,13 @@ fn Site.restart(edit self, now: Duration) -> List<Effect> {
   claim if old @is_up { result == [] and identical(self, old self) }
   claim every truth: Truth { site_stays_true(truth, old self, self, result) }
 
+  // No chase begins for an instruction that a waiting one replaces.
+  claim if not old @is_up {
+    every waiting in old @unsubmitted { @depot.handed.has(waiting) }
+  }
+
+  claim @depot.begins_only_wanted(old @depot, now, result)
+
   if @is_up { return [] }
   @is_up = true
   var effects = @depot.restart(now)
