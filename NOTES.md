@@ -18,7 +18,8 @@
    reached it.
 8. What a depot hears, delivered or dropped, is what the truck really did.
 9. A first depot begins no chase for an instruction after its deadline, or once it has been handed a
-   newer one on that subject, even after a crash.
+   newer one on that subject, even after a crash. A restart begins none for an instruction that a
+   waiting one replaces.
 10. A driver who pulls in at the depot that's keeping an instruction doesn't wait for that depot's
     next timed chase, in whatever order the packets come. The first hello that the depot hears for a
     move begins one, if rule 9 allows and it knows of no later move.
@@ -53,8 +54,10 @@
   under way. So a longer run may report it as shown, or as dropped for the truck's own reason.
 - A change to the network applies to the packets sent from then on, and not to those on their way.
 - An instruction that's sent via a depot that's down is handed in when that depot restarts, and
-  replaces nothing there until then. Several are handed in oldest first, so each that's in time gets
-  a chase. One that's handed in too late gets none, but still replaces the older ones.
+  replaces nothing there until then. All are handed in, oldest first, before any chase begins. One
+  that's handed in too late gets no chase, but still replaces the older ones.
+- A restart begins one chase for each instruction that isn't confirmed, late or replaced: first for
+  those that the depot kept, in number order, and then for those that waited, oldest first.
 - If a newer instruction is handed in during an older one's deadline second, the older is
   `replaced`. A second later, it's `too late`.
 - A deadline isn't a step, so it doesn't make a run longer.

@@ -105,6 +105,9 @@ on the subject, but chases that are under way run their course. An instruction t
 its truck when the run ends counts as dropped for whichever of those two came first, and N is then
 the first newer one that the depot was handed. The report lists every drop under `Dropped:`.
 
+A depot that restarts is handed all that was sent via it while it was down before it begins any
+chase, so it doesn't send what one of those replaces.
+
 ## When a truck pulls in
 
 A depot that hears a truck's hello welcomes it, and at once begins a new chase for each instruction
@@ -163,7 +166,8 @@ Proved of each node, whatever packets it gets and in whatever order:
   each instruction that it keeps for that truck, provided that its clock never runs backward. No
   other hello begins one, even after a crash, and nor does a goodbye or a receipt.
 - The exception to those two rules is proved too: a depot begins no chase after the deadline, or
-  once it has been handed a newer instruction on the subject, even after a crash.
+  once it has been handed a newer instruction on the subject, even after a crash. A restart
+  begins none for an instruction that a waiting one replaces.
 - A depot answers each hello with a welcome, before anything else. A hello doesn't cancel or restart
   a chase that's under way, or put off the next chase for another truck's instruction.
 - An instruction that reaches its truck is shown or dropped exactly once, by the three rules above,
@@ -188,7 +192,8 @@ without faults and of drops in a storm:
 - The number of tries, the exact waits between tries and chases, and a truck's repeated hellos.
 - That a truck hears only the depot that it's at.
 - That moves, crashes, faults, packets and timers happen when they should, and the network's rates.
-- That a run tells each depot the right time, and the order of handing in after a restart.
+- That a run tells each depot the right time.
+- The order of handing in and of chases after a restart, and that it chases nothing twice.
 - Reading scenarios, including their mistakes and the times and numbers that say which is newer.
 - The report's lines, including that it has one SHOWS or DROPS line for each first arrival.
 

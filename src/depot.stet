@@ -70,7 +70,7 @@ pub type Depot {
   }
   claim every method except [hear_truck] { @hellos_heard == old @hellos_heard }
   // Not even a crash makes it forget what it was handed.
-  claim every method except [submit] { identical(@handed, old @handed) }
+  claim every method except [submit, restart, keep] { identical(@handed, old @handed) }
   // A retry can't start a chase's trail again. The methods left out take on new chases.
   claim every pub method except [hear_truck, hear_depot, submit, confirmation_due, restart] {
     every ticket, held in @held { (old @held).get(ticket)?.chase == held.chase }
@@ -109,9 +109,7 @@ pub fn Depot.submit(edit self, instruction: Instruction, now: Duration) -> List<
   claim @begins_only_wanted(old self, now, result)
   claim @handed.history == old @handed.history + [Received { instruction, at: now }]
 
-  @outbox[instruction.id] = Unconfirmed { instruction }
-  @to_hand_over.get_or_insert(instruction.truck, []).push(instruction.id)
-  @handed.record(instruction, now)
+  @keep(instruction, now)
   @start_chase(instruction.id, now)
 }
 
@@ -140,13 +138,30 @@ pub fn Depot.crash(edit self) -> List<Effect> {
   losses
 }
 
-pub fn Depot.restart(edit self, now: Duration) -> List<Effect> {
-  claim every truth: Truth { stays_true(truth, old self, self, result) }
+// Takes what managers have kept for this depot, oldest first. It begins no chase until it has them
+// all, since any of them may replace another instruction.
+pub fn Depot.restart(edit self, waiting: [Instruction], now: Duration) -> List<Effect> {
+  claim every truth: Truth {
+    if waiting.all(instruction => truth.is_genuine(instruction)) {
+      stays_true(truth, old self, self, result)
+    }
+  }
+
+  claim every instruction in waiting { @outbox.has(instruction.id) }
   claim every id, _ in @outbox { @chases_if_wanted(id, now, result) }
   claim @sends_only_first_steps(result)
   claim @begins_only_wanted(old self, now, result)
+  claim @handed.history
+    == old @handed.history + waiting.map(instruction => Received { instruction, at: now })
 
-  @start_chases(@outbox.keys().sorted(), now)
+  ids = @outbox.keys().sorted() + waiting.map(instruction => instruction.id)
+  for instruction in waiting {
+    invariant every id, _ in @outbox { ids.has(id) }
+
+    @keep(instruction, now)
+  }
+
+  @start_chases(ids, now)
 }
 
 pub fn Depot.hear_truck(edit self, truck: TruckId, message: Uplink, now: Duration) -> List<Effect> {
@@ -308,6 +323,14 @@ pub fn Depot.answer_due(edit self, ticket: Ticket) -> List<Effect> {
       if can_widen { @search(ticket, chase, radius * 2) } else { [@note(chase, :gave_up)] }
     }
   }
+}
+
+fn Depot.keep(edit self, instruction: Instruction, now: Duration) {
+  claim @handed.history == old @handed.history + [Received { instruction, at: now }]
+
+  @outbox[instruction.id] = Unconfirmed { instruction }
+  @to_hand_over.get_or_insert(instruction.truck, []).push(instruction.id)
+  @handed.record(instruction, now)
 }
 
 // Begins a chase for each instruction that's waiting here for a truck that has just pulled in.

@@ -138,7 +138,7 @@ test "a crash loses the chase, but not the pointer or the instruction" {
   var depot = depot_knowing(pointer(2, 2))
   _ = depot.submit(instruction(0), 0s)
   expect events(depot.crash()) == [:lost_in_crash]
-  expect events(depot.restart(0s)) == [:forwarded(pointer(2, 2))]
+  expect events(depot.restart([], 0s)) == [:forwarded(pointer(2, 2))]
 
   // Timers from before the crash do nothing.
   expect depot.answer_due(first_ticket) == []
@@ -149,7 +149,7 @@ test "a chase that was lost in a crash isn't taken for a repeat when it's sent a
   var depot = depot_knowing(pointer(2, 2))
   _ = depot.be_chased(1)
   _ = depot.crash()
-  _ = depot.restart(0s)
+  _ = depot.restart([], 0s)
   expect events(depot.be_chased(1)) == [:forwarded(pointer(2, 2))]
 }
 
@@ -158,7 +158,7 @@ test "a depot holds many chases apart, and a restart chases the unconfirmed in t
   for id in reverse 0..300 { _ = depot.submit(instruction(id), 0s) }
   expect depot.crash().size == 300
 
-  chased = packets(depot.restart(0s)).filter_map(packet => {
+  chased = packets(depot.restart([], 0s)).filter_map(packet => {
     if packet is :across(_, _, :chase(_, chase)) { Int(chase.instruction.id) } else { none }
   })
 
@@ -172,7 +172,7 @@ test "a chase can begin in its deadline's own second, and no later" {
   expect events(depot.submit(Instruction { ..instruction(0), deadline: 1h }, now)) == expected
   expect events(depot.confirmation_due(attempt(1), now)) == expected
   _ = depot.crash()
-  expect events(depot.restart(now)) == expected
+  expect events(depot.restart([], now)) == expected
 }
 
 test "a replaced instruction's chase runs its course, and its news is heard" {
@@ -191,7 +191,7 @@ test "a correction still counts after its delivery and a crash, whichever was ha
   delivery = Delivery { chase: attempt(1), truck: van, caught_at: pointer(2, 2), outcome: :shown }
   _ = depot.hear_depot(DepotId(2), :shortcut(delivery))
   _ = depot.crash()
-  expect depot.restart(3h) == []
+  expect depot.restart([], 3h) == []
 }
 
 test "another truck's instruction replaces nothing" {
@@ -238,7 +238,7 @@ test "a repeated or overtaken hello is only welcomed, even after a crash" {
   var depot = depot_knowing(pointer(2, 2))
   _ = depot.submit(instruction(0), 0s)
   expect offered(depot.pull_in(5, 1m)) == [0]
-  if each(false, true) { _ = depot.crash() + depot.restart(1m) }
+  if each(false, true) { _ = depot.crash() + depot.restart([], 1m) }
 
   moves = each(3, 5)
   expect depot.pull_in(moves, 1m) == [welcome(moves)]
@@ -277,7 +277,7 @@ test "a hello begins no chase for what's confirmed, replaced or late, even after
   outcome: Outcome = each(:shown, :dropped(:too_late))
   delivery = Delivery { chase: attempt(1), truck: van, caught_at: pointer(2, 2), outcome }
   _ = depot.hear_depot(DepotId(2), :shortcut(delivery))
-  if each(false, true) { _ = depot.crash() + depot.restart(1m) }
+  if each(false, true) { _ = depot.crash() + depot.restart([], 1m) }
 
   expect offered(depot.pull_in(3, 1h)) == [2, 3]
   expect offered(depot.pull_in(4, 1h + 1s)) == [2]

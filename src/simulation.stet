@@ -262,17 +262,5 @@ fn Site.restart(edit self, now: Duration) -> List<Effect> {
 
   if @is_up { return [] }
   @is_up = true
-  var effects = @depot.restart(now)
-  for done, instruction in @unsubmitted {
-    invariant every truth: Truth {
-      if (old self).fits(truth) { stays_true(truth, old @depot, @depot, effects) }
-    }
-
-    invariant every earlier in 0..done { @depot.outbox.has(@unsubmitted[earlier].id) }
-
-    effects += @depot.submit(instruction, now)
-  }
-
-  @unsubmitted.clear()
-  effects
+  @depot.restart(replace(edit @unsubmitted, []), now)
 }

@@ -178,7 +178,7 @@ test "a move to the truck's own depot counts" {
   expect run(["1:00 move T to A"]).site(DepotId(0)).depot.pointers.get(van) == pointer(0, 1)
 }
 
-test "a restart chases what was kept before its corrections are handed in, oldest first" {
+test "a restart chases only the newest on a subject, whether the others were kept or waiting" {
   simulation = run([
     stranding,
     `5:00 tell T via A about gate "4"`,
@@ -189,7 +189,7 @@ test "a restart chases what was kept before its corrections are handed in, oldes
   ])
   starts = simulation.log.filter(entry => entry.event is :forwarded(_))
   expect starts.map(entry => (Int(entry.chase.instruction), entry.at))
-    == [(0, 5h), (0, 11h + 50m), (2, 11h + 50m), (1, 11h + 50m), (1, 11h + 55m)]
+    == [(0, 5h), (1, 11h + 50m), (1, 11h + 55m)]
 }
 
 test "a late instruction that overtakes a withdrawal leaves the driver with what was withdrawn" {
