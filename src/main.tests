@@ -666,24 +666,24 @@ const brief_visit_report = """
       03:02:41  A searches within 2 roads: B, C
       03:02:51  A hears of nothing newer, and gives up
     Chase 3
-      03:12:01  A offers it to T
-      03:12:11  A tries again
-      03:12:21  A tries again
-      03:12:31  A gets no answer from T
-      03:12:31  A searches within 1 road: B
-      03:12:41  A searches within 2 roads: B, C
-      03:12:43  C tells A that T went to C (move 3)
-      03:12:51  A forwards it to C (move 3)
-      03:12:52  C offers it to T
-      03:12:53  T SHOWS it. Trail: A > C (move 3)
-      03:12:55  A hears that it was delivered
+      03:05:00  A offers it to T
+      03:05:10  A tries again
+      03:05:20  A tries again
+      03:05:30  A gets no answer from T
+      03:05:30  A searches within 1 road: B
+      03:05:40  A searches within 2 roads: B, C
+      03:05:42  C tells A that T went to C (move 3)
+      03:05:50  A forwards it to C (move 3)
+      03:05:51  C offers it to T
+      03:05:52  T SHOWS it. Trail: A > C (move 3)
+      03:05:54  A hears that it was delivered
 
   At 05:04:00: 1 sent, 1 shown, 0 still waiting.
   Packets: 37 sent, 10 lost by the network, 0 duplicated.
 
   """
 
-test "the wait after a hello's chase runs from the hello, in place of the old one" with scenarios {
+test "the timed chase comes as usual after a hello's chase has missed" with scenarios {
   with_tool(() => {
     expect run_command("", input: brief_visit) == CommandResult { stdout: brief_visit_report }
   })
@@ -996,5 +996,50 @@ test "of corrections that waited together, a restart sends only the newest" with
   with_tool(() => {
     expect run_command("", input: queued_corrections)
       == CommandResult { stdout: queued_corrections_report }
+  })
+}
+
+const passing_by = """
+  road A B
+  truck T at B
+  0:30 crash B
+  1:00 tell T via A by 4:00 "Go"
+  3:10 move T to A
+  3:10:01 move T to B
+  3:12 restart B
+  """
+
+const passing_by_report = """
+  #1 "Go" for T by 04:00:00, sent via A at 01:00:00
+    Chase 1
+      01:00:00  A has no pointer to follow
+      01:00:00  A searches within 1 road: B
+      01:00:10  A hears of nothing newer, and gives up
+    Chase 2 went the same way, from 01:05:00
+    Chase 3 went the same way, from 01:15:00
+    Chase 4 went the same way, from 01:35:00
+    Chase 5 went the same way, from 02:15:00
+    Chase 6
+      03:10:01  A offers it to T
+      03:10:11  A forwards it to B (move 2)
+      03:10:21  A tries again
+      03:10:31  A tries again
+      03:10:41  A gets no answer from B
+      03:10:41  A searches within 1 road: B
+      03:10:51  A hears of nothing newer, and gives up
+    Chase 7
+      03:15:00  A forwards it to B (move 2)
+      03:15:01  B offers it to T
+      03:15:02  T SHOWS it. Trail: A > B (move 2)
+      03:15:04  A hears that it was delivered
+
+  At 05:12:00: 1 sent, 1 shown, 0 still waiting.
+  Packets: 25 sent, 0 lost by the network, 0 duplicated.
+
+  """
+
+test "a truck that calls for a second doesn't cost an instruction its deadline" with scenarios {
+  with_tool(() => {
+    expect run_command("", input: passing_by) == CommandResult { stdout: passing_by_report }
   })
 }
