@@ -5,7 +5,7 @@ import ./chase { Chase, ChaseId, Instruction, Outcome, Reason, Trail }
 import ./ids { DepotId, InstructionId, TruckId }
 import ./ledger { Ledger, Received }
 import ./pointers { Pointer, Pointers, only_advances }
-import ./protocol { Crosslink, Delivery, Effect, Event, Packet, Ticket, Uplink }
+import ./protocol { Crosslink, Delivery, Effect, Event, Packet, Ticket, Timer, Uplink }
 import ./roads { Roads }
 import ./truth { Truth }
 
@@ -116,7 +116,7 @@ pub fn Depot.submit(edit self, instruction: Instruction, now: Duration) -> List<
 pub fn Depot.confirmation_due(edit self, chase: ChaseId, now: Duration) -> List<Effect> {
   claim every truth: Truth { stays_true(truth, old self, self, result) }
   claim @begins_only_wanted(old self, now, result)
-  claim if (old @outbox).get(chase.instruction)?.attempts == chase.attempt {
+  claim if (old self).awaits(:confirmation_due(@id, chase)) {
     @chases_if_wanted(chase.instruction, now, result) and @sends_only_first_steps(result)
   } else {
     result == []
@@ -192,7 +192,10 @@ pub fn Depot.hear_truck(edit self, truck: TruckId, message: Uplink, now: Duratio
   claim @latest_hello <= max(old @latest_hello, now)
   claim @sends_only_first_steps(result) and @begins_only_wanted(old self, now, result)
 
-  // Another truck's instruction keeps its count of chases, so its timer stands.
+  // A hello never puts off a timed chase, or adds one.
+  claim if message is :hello(_) { @keeps_timetable(old self, result) }
+
+  // Another truck's instruction keeps its count of chases.
   claim if message is :hello(_) {
     every id, entry in old @outbox { entry.instruction.truck == truck or @outbox.get(id) == entry }
   }

@@ -62,6 +62,17 @@ spec fn Depot.begins_chase(self, id: InstructionId, effects: [Effect]) -> Bool {
   }
 }
 
+// This is the timer for an instruction's next timed chase, and not one that's out of date.
+spec fn Depot.awaits(self, timer: Timer) -> Bool {
+  timer is :confirmation_due(_, chase) and @outbox.get(chase.instruction)?.attempts == chase.attempt
+}
+
+// The same timers as before will begin chases, and no more of that kind are set.
+spec fn Depot.keeps_timetable(self, before: Depot, effects: [Effect]) -> Bool {
+  (every timer: Timer { @awaits(timer) == before.awaits(timer) })
+    and every effect in effects { effect is not :set_timer(_, :confirmation_due(_, _)) }
+}
+
 // The instruction is in time, and this depot has been handed nothing newer on its subject.
 pub spec fn Depot.wants(self, instruction: Instruction, now: Duration) -> Bool {
   instruction.is_in_time(now) and not @handed.has_replacement(instruction)

@@ -6,7 +6,7 @@ import ./ids { DepotId, TruckId }
 import ./report
 import ./scenario { Scenario, Step }
 import ./simulation { Simulation }
-import ./storms
+import ./storms { corrects }
 import ./times
 
 // The times are coarse, so that lines often tie with each other and with deadlines.
@@ -25,11 +25,6 @@ fn corrections(edit rng: Rng, depot_count: Int) -> Text {
   }
 
   text
-}
-
-fn corrects(a: Instruction, b: Instruction) -> Bool {
-  is_later = a.sent_at > b.sent_at or (a.sent_at == b.sent_at and Int(a.id) > Int(b.id))
-  a.truck == b.truck and a.subject is not none and a.subject == b.subject and is_later
 }
 
 // What the trucks should have done with each instruction, by its number.

@@ -157,37 +157,73 @@ fn visits(plan: Scenario, truck: TruckId, depot: DepotId) -> List<Visit> {
   found
 }
 
-// A chase after the first begins when the last one's wait is over, or when its depot comes back.
-// Or else it's an offer that comes sooner, and uses up one of the truck's visits.
-fn check_retry(
-  plan: Scenario,
-  via: DepotId,
-  previous: Entry,
-  first: Entry,
-  edit unused: List<Visit>,
-) {
-  wait = [5m, 10m, 20m, 40m].get(previous.chase.attempt - 1) else 1h
-  came_back = has_step(plan, first.at, :restart(via))
-    and (was_down(plan, via, first.at) or has_step(plan, first.at, :crash(via)))
-  expect first.chase.attempt == previous.chase.attempt + 1
-  if came_back or first.at == previous.at + wait { return }
-
-  expect first.at < previous.at + wait and first.depot == via and first.event is :offered
-  unused.retain(visit => first.at <= visit.last_hello)
-  expect unused.first() is some(visit) and visit.from <= first.at
-  _ = unused.remove(0)
+pub fn corrects(a: Instruction, b: Instruction) -> Bool {
+  is_later = a.sent_at > b.sent_at or (a.sent_at == b.sent_at and Int(a.id) > Int(b.id))
+  a.truck == b.truck and a.subject is not none and a.subject == b.subject and is_later
 }
 
+// When an instruction's timed chases have begun, and when the next is due if its depot is up.
+data Timetable { starts: List<Duration> = [], due: Duration? = none }
+
+fn Timetable.begin(edit self, at: Duration) {
+  @due = at + ([5m, 10m, 20m, 40m].get(@starts.size) else 1h)
+  @starts.push(at)
+}
+
+fn Timetable.run_up_to(edit self, end: Duration) {
+  while @due is some(at) and at < end { @begin(at) }
+}
+
+// Works out the chases that no hello begins, from the scenario alone and without its moves.
+fn timed_starts(
+  plan: Scenario,
+  via: DepotId,
+  told: Instruction,
+  until: Duration,
+) -> List<Duration> {
+  var timetable = Timetable {}, is_up = true, is_sent = false
+  last = min(until, told.deadline else until)
+  for step in plan.steps.filter(step => step.at <= last).sorted_by(step => step.at) {
+    timetable.run_up_to(step.at)
+    match step.action {
+      :tell(depot, other) if depot == via and corrects(other, told) => return timetable.starts
+      :tell(_, other) if other == told => is_sent = true
+      :crash(depot) if depot == via => is_up = false
+      :restart(depot) if depot == via => is_up = true
+      else => continue
+    }
+
+    if not is_up { timetable.due = none }
+    if is_up and is_sent and timetable.due is none { timetable.begin(step.at) }
+  }
+
+  timetable.run_up_to(last + 1s)
+  timetable.starts
+}
+
+// Every timed chase comes on the second, until the depot hears what the truck did. Any other chase
+// is an offer, and uses up one of the truck's visits.
 pub fn check_chases(plan: Scenario, run: Simulation, via: DepotId, instruction: Instruction) {
   history = run.log.filter(entry => entry.chase.instruction == instruction.id)
-  chases = history.group_by(entry => entry.chase.attempt).values()
+  heard_at = history.first_where(entry => entry.event is :confirmed(_))?.at else run.now
+  var timed = timed_starts(plan, via, instruction, heard_at)
   var unused = visits(plan, instruction.truck, via)
-  for at, chase in chases {
+  for n, chase in history.group_by(entry => entry.chase.attempt).values() {
     check_hops(plan, via, instruction, chase)
-    if at > 0 {
-      check_retry(plan, via, chases[at - 1][0], chase[0], edit unused)
+    first = chase[0]
+    expect first.chase.attempt == n + 1 and first.depot == via and first.at <= heard_at
+    if timed.first() == first.at {
+      _ = timed.remove(0)
+      continue
     }
+
+    unused.retain(visit => first.at <= visit.last_hello)
+    expect n > 0 and first.event is :offered
+    expect unused.first() is some(visit) and visit.from <= first.at
+    _ = unused.remove(0)
   }
+
+  expect timed == []
 }
 
 fn check_silence_while_down(plan: Scenario, run: Simulation) {
