@@ -23,6 +23,7 @@
 10. A driver who pulls in at the depot that's keeping an instruction doesn't wait for that depot's
     next timed chase, in whatever order the packets come. The first hello that the depot hears for a
     move begins one, if rule 9 allows and it knows of no later move.
+11. A hello never puts off a timed chase.
 
 ## Other rules that a user would notice
 - A depot's pointers and the instructions that it was handed survive a crash. It loses the chases
@@ -44,7 +45,8 @@
   takes 10 seconds, and the chase then follows the newest pointer that has come in.
 - A chase ends once a search has asked every depot in vain. The instruction's first depot begins a
   new one after 5, 10, 20 and 40 minutes, then every hour, whenever it restarts and when the truck
-  pulls in, until it hears of a delivery or a drop, or rule 9 stops it.
+  pulls in, until it hears of a delivery or a drop, or rule 9 stops it. A restart's chase moves on
+  to the next of those waits, which runs from the restart.
 - Such news stops new chases, but not one that a depot is still holding. That may try again, search
   and give up after the instruction was shown or dropped.
 - A hello counts even if it's for move 0, or if the truck has left and the depot doesn't know yet.

@@ -114,8 +114,9 @@ A depot that hears a truck's hello welcomes it, and at once begins a new chase f
 for that truck that was handed in there, in number order. It leaves out those that it has heard were
 delivered or dropped, and those that are late or replaced there.
 
-That's an ordinary chase with the next number, and any that's under way runs its course beside it.
-The wait for the following chase is the usual one for that number, and runs from the hello.
+That's an extra chase. It takes the next number, and any that's under way runs its course beside it.
+The timed chases come just when they would have without it, since their waits of 5, 10, 20, 40 and
+60 minutes go by the chases that no hello began.
 
 The first hello that a depot hears for each move counts, even if other news of that move got there
 first, unless the depot already knows of a later move. A repeat begins nothing, even after a crash,
@@ -160,8 +161,8 @@ Proved of each node, whatever packets it gets and in whatever order:
   already come by the same pointer.
 - A receipt sends a shortcut to every other depot on the trail, however long that is.
 - A depot begins a chase when it's handed an instruction. While it keeps that instruction, it begins
-  another when the latest chase's timer goes off, and when it restarts. Each chase sets a timer of
-  at most an hour.
+  another when its latest timer for it goes off, and when it restarts. Each of those chases sets a
+  timer of at most an hour.
 - The first hello that a depot hears for a move, if it knows of no later one, begins a chase for
   each instruction that it keeps for that truck, provided that its clock never runs backward. No
   other hello begins one, even after a crash, and nor does a goodbye or a receipt.
@@ -169,7 +170,7 @@ Proved of each node, whatever packets it gets and in whatever order:
   once it has been handed a newer instruction on the subject, even after a crash. A restart
   begins none for an instruction that a waiting one replaces.
 - A depot answers each hello with a welcome, before anything else. A hello doesn't cancel or restart
-  a chase that's under way, or put off the next chase for another truck's instruction.
+  a chase that's under way, and doesn't cancel, put off or add a timed chase.
 - An instruction that reaches its truck is shown or dropped exactly once, by the three rules above,
   and no other truck's is ever shown. The truck answers each copy with a receipt that has its whole
   trail, and says what it did with the first.

@@ -5,7 +5,7 @@ import ./chase { Chase, ChaseId, Instruction, Outcome, Reason, Trail }
 import ./ids { DepotId, InstructionId, TruckId }
 import ./ledger { Ledger, Received }
 import ./pointers { Pointer, Pointers, only_advances }
-import ./protocol { Crosslink, Delivery, Effect, Event, Packet, Ticket, Timer, Uplink }
+import ./protocol { Crosslink, Delivery, Effect, Event, Packet, Round, Ticket, Timer, Uplink }
 import ./roads { Roads }
 import ./truth { Truth }
 
@@ -13,7 +13,7 @@ const patience = 10s  // How long a depot waits for an answer.
 const max_tries = 3   // How often it sends a chase along one pointer.
 
 // How long an instruction's first depot waits to hear of a delivery, before it chases again.
-table retry_delay(attempt: Int) -> Duration {
+table retry_delay(round: Int) -> Duration {
   1    => 5m
   2    => 10m
   3    => 20m
@@ -21,9 +21,12 @@ table retry_delay(attempt: Int) -> Duration {
   else => 1h
 }
 
-// An instruction that a manager gave to this depot, and the number of chases that it has had.
+// A hello's chase is extra. Every other is timed: it begins a round, and the wait for the next.
+type ChaseKind = timed | extra
+
+// An instruction that a manager gave to this depot, and how many chases and rounds it has had.
 // It stays in the outbox when it's no longer chased, as a chase that's under way may bring news.
-pub data Unconfirmed { instruction: Instruction, attempts: Int = 0 }
+pub data Unconfirmed { instruction: Instruction, attempts: Int = 0, rounds: Int = 0 }
 
 // A chase that nobody has taken off this depot's hands yet. `tried` is the depot's pointer as it
 // was when the stage began.
@@ -105,25 +108,25 @@ pub fn Depot.submit(edit self, instruction: Instruction, now: Duration) -> List<
   }
 
   claim @outbox.get(instruction.id)?.instruction == instruction
-  claim @chases_if_wanted(instruction.id, now, result) and @sends_only_first_steps(result)
+  claim @chases_if_wanted(instruction.id, :timed, now, result) and @sends_only_first_steps(result)
   claim @begins_only_wanted(old self, now, result)
   claim @handed.history == old @handed.history + [Received { instruction, at: now }]
 
   @keep(instruction, now)
-  @start_chase(instruction.id, now)
+  @start_chase(instruction.id, :timed, now)
 }
 
-pub fn Depot.confirmation_due(edit self, chase: ChaseId, now: Duration) -> List<Effect> {
+pub fn Depot.confirmation_due(edit self, round: Round, now: Duration) -> List<Effect> {
   claim every truth: Truth { stays_true(truth, old self, self, result) }
   claim @begins_only_wanted(old self, now, result)
-  claim if (old self).awaits(:confirmation_due(@id, chase)) {
-    @chases_if_wanted(chase.instruction, now, result) and @sends_only_first_steps(result)
+  claim if (old self).awaits(:confirmation_due(@id, round)) {
+    @chases_if_wanted(round.instruction, :timed, now, result) and @sends_only_first_steps(result)
   } else {
     result == []
   }
 
-  is_latest = @outbox.get(chase.instruction)?.attempts == chase.attempt
-  if is_latest { @start_chase(chase.instruction, now) } else { [] }
+  is_latest = @outbox.get(round.instruction)?.rounds == round.number
+  if is_latest { @start_chase(round.instruction, :timed, now) } else { [] }
 }
 
 // Forgets what's only in memory. The pointers, the newest hellos, the outbox, the lists to hand
@@ -148,7 +151,7 @@ pub fn Depot.restart(edit self, waiting: [Instruction], now: Duration) -> List<E
   }
 
   claim every instruction in waiting { @outbox.has(instruction.id) }
-  claim every id, _ in @outbox { @chases_if_wanted(id, now, result) }
+  claim every id, _ in @outbox { @chases_if_wanted(id, :timed, now, result) }
   claim @sends_only_first_steps(result)
   claim @begins_only_wanted(old self, now, result)
   claim @handed.history
@@ -161,7 +164,7 @@ pub fn Depot.restart(edit self, waiting: [Instruction], now: Duration) -> List<E
     @keep(instruction, now)
   }
 
-  @start_chases(ids, now)
+  @start_chases(ids, :timed, now)
 }
 
 pub fn Depot.hear_truck(edit self, truck: TruckId, message: Uplink, now: Duration) -> List<Effect> {
@@ -340,7 +343,7 @@ fn Depot.keep(edit self, instruction: Instruction, now: Duration) {
 fn Depot.hand_over(edit self, truck: TruckId, now: Duration) -> List<Effect> {
   claim every truth: Truth { stays_true(truth, old self, self, result) }
   claim @latest_hello <= max(old @latest_hello, now)
-  claim @holds_all_of(old self)
+  claim @holds_all_of(old self) and @keeps_timetable(old self, result)
   claim if now >= old @latest_hello { @hands_over(old self, truck, now, result) }
   claim @sends_only_first_steps(result) and @begins_only_wanted(old self, now, result)
   claim @id == old @id
@@ -354,7 +357,7 @@ fn Depot.hand_over(edit self, truck: TruckId, now: Duration) -> List<Effect> {
   ids = listed.filter(id => @is_waiting_for(truck, id, now)).sorted()
   @latest_hello = proof_only(max(@latest_hello, now))
   @to_hand_over[truck] = ids
-  @start_chases(ids, now)
+  @start_chases(ids, :extra, now)
 }
 
 fn Depot.is_waiting_for(self, truck: TruckId, id: InstructionId, now: Duration) -> Bool {
@@ -362,9 +365,15 @@ fn Depot.is_waiting_for(self, truck: TruckId, id: InstructionId, now: Duration) 
   entry.instruction.truck == truck and @reason_to_drop(entry.instruction, now) is none
 }
 
-fn Depot.start_chases(edit self, ids: [InstructionId], now: Duration) -> List<Effect> {
+fn Depot.start_chases(
+  edit self,
+  ids: [InstructionId],
+  kind: ChaseKind,
+  now: Duration,
+) -> List<Effect> {
   claim every truth: Truth { stays_true(truth, old self, self, result) }
-  claim every id in ids { @chases_if_wanted(id, now, result) }
+  claim every id in ids { @chases_if_wanted(id, kind, now, result) }
+  claim if kind is :extra { @keeps_timetable(old self, result) }
   claim @holds_all_of(old self)
   claim @sends_only_first_steps(result) and @begins_only_wanted(old self, now, result)
   claim @id == old @id
@@ -376,21 +385,23 @@ fn Depot.start_chases(edit self, ids: [InstructionId], now: Duration) -> List<Ef
 
   var effects = List<Effect>()
   for done, id in ids {
-    invariant every earlier in 0..done { @chases_if_wanted(ids[earlier], now, effects) }
+    invariant every earlier in 0..done { @chases_if_wanted(ids[earlier], kind, now, effects) }
+    invariant if kind is :extra { @keeps_timetable(old self, effects) }
     invariant @sends_only_first_steps(effects) and @holds_all_of(old self)
     invariant @begins_only_wanted(old self, now, effects) and identical(@handed, old @handed)
     invariant every truth: Truth { stays_true(truth, old self, self, effects) }
     invariant every kept: InstructionId { @outbox.has(kept) == (old @outbox).has(kept) }
 
-    effects += @start_chase(id, now)
+    effects += @start_chase(id, kind, now)
   }
 
   effects
 }
 
-fn Depot.start_chase(edit self, id: InstructionId, now: Duration) -> List<Effect> {
+fn Depot.start_chase(edit self, id: InstructionId, kind: ChaseKind, now: Duration) -> List<Effect> {
   claim every truth: Truth { stays_true(truth, old self, self, result) }
-  claim @chases_if_wanted(id, now, result) and @sends_only_first_steps(result)
+  claim @chases_if_wanted(id, kind, now, result) and @sends_only_first_steps(result)
+  claim if kind is :extra { @keeps_timetable(old self, result) }
   claim @begins_only_wanted(old self, now, result) and @holds_all_of(old self)
   claim @id == old @id
     and identical(@pointers, old @pointers)
@@ -399,13 +410,17 @@ fn Depot.start_chase(edit self, id: InstructionId, now: Duration) -> List<Effect
     other == id or @outbox.get(other) == (old @outbox).get(other)
   }
 
-  Unconfirmed { instruction, attempts } =
+  Unconfirmed { instruction, attempts, rounds } =
     @outbox.get(id) else panic("only an instruction in the outbox is chased")
   if @reason_to_drop(instruction, now) is not none { return [] }
 
   chase = Chase { instruction, attempt: attempts + 1, trail: Trail.new(@id) }
   @outbox[id].attempts = chase.attempt
-  retry: Effect = :set_timer(retry_delay(chase.attempt), :confirmation_due(@id, chase.id()))
+  if kind is :extra { return @take_over(chase) }
+
+  round = Round { instruction: id, number: rounds + 1 }
+  @outbox[id].rounds = round.number
+  retry: Effect = :set_timer(retry_delay(round.number), :confirmation_due(@id, round))
   @take_over(chase) + [retry]
 }
 

@@ -118,6 +118,8 @@ test "a query is answered only with news" {
 
 fn attempt(number: Int) -> ChaseId { ChaseId { instruction: InstructionId(0), attempt: number } }
 
+fn round(number: Int) -> Round { Round { instruction: InstructionId(0), number } }
+
 test "a depot that has never heard of the truck begins with a search" {
   var depot = new_depot()
   expect events(depot.submit(instruction(0), 0s)) == [:no_pointer, :searched(1, depots([0, 2]))]
@@ -125,13 +127,13 @@ test "a depot that has never heard of the truck begins with a search" {
 
 test "an instruction is chased again until any of its chases is confirmed" {
   var depot = depot_knowing(pointer(2, 2))
-  expect depot.submit(instruction(0), 0s).has(:set_timer(5m, :confirmation_due(here, attempt(1))))
-  expect depot.confirmation_due(attempt(1), 0s)
-    .has(:set_timer(10m, :confirmation_due(here, attempt(2))))
+  expect depot.submit(instruction(0), 0s).has(:set_timer(5m, :confirmation_due(here, round(1))))
+  expect depot.confirmation_due(round(1), 0s)
+    .has(:set_timer(10m, :confirmation_due(here, round(2))))
 
   delivery = Delivery { chase: attempt(1), truck: van, caught_at: pointer(2, 2), outcome: :shown }
   expect events(depot.hear_depot(DepotId(2), :shortcut(delivery))) == [:confirmed(:shown)]
-  expect depot.confirmation_due(attempt(2), 0s) == []
+  expect depot.confirmation_due(round(2), 0s) == []
 }
 
 test "a crash loses the chase, but not the pointer or the instruction" {
@@ -142,7 +144,7 @@ test "a crash loses the chase, but not the pointer or the instruction" {
 
   // Timers from before the crash do nothing.
   expect depot.answer_due(first_ticket) == []
-  expect depot.confirmation_due(attempt(1), 0s) == []
+  expect depot.confirmation_due(round(1), 0s) == []
 }
 
 test "a chase that was lost in a crash isn't taken for a repeat when it's sent again" {
@@ -170,7 +172,7 @@ test "a chase can begin in its deadline's own second, and no later" {
   now = each(1h, 1h + 1s)
   expected: List<Event> = if now == 1h { [:forwarded(pointer(2, 2))] } else { [] }
   expect events(depot.submit(Instruction { ..instruction(0), deadline: 1h }, now)) == expected
-  expect events(depot.confirmation_due(attempt(1), now)) == expected
+  expect events(depot.confirmation_due(round(1), now)) == expected
   _ = depot.crash()
   expect events(depot.restart([], now)) == expected
 }
@@ -179,7 +181,7 @@ test "a replaced instruction's chase runs its course, and its news is heard" {
   var depot = depot_knowing(pointer(2, 2))
   for id in 0..2 { _ = depot.submit(about_gate(id, 1h), 1h) }
   expect events(depot.answer_due(first_ticket)) == [:tried_again]
-  expect depot.confirmation_due(attempt(1), 1h + 5m) == []
+  expect depot.confirmation_due(round(1), 1h + 5m) == []
 
   delivery = Delivery { chase: attempt(1), truck: van, caught_at: pointer(2, 2), outcome: :shown }
   expect events(depot.hear_depot(DepotId(2), :shortcut(delivery))) == [:confirmed(:shown)]
@@ -198,7 +200,7 @@ test "another truck's instruction replaces nothing" {
   var depot = depot_knowing(pointer(2, 2))
   _ = depot.submit(about_gate(0, 1h), 1h)
   _ = depot.submit(Instruction { ..about_gate(1, 1h), truck: TruckId(1) }, 1h)
-  expect events(depot.confirmation_due(attempt(1), 1h + 5m)) == [:forwarded(pointer(2, 2))]
+  expect events(depot.confirmation_due(round(1), 1h + 5m)) == [:forwarded(pointer(2, 2))]
 }
 
 fn Depot.pull_in(edit self, moves: Int, now: Duration) -> List<Effect> {
@@ -225,13 +227,15 @@ test "a truck that pulls in is welcomed, and then offered its own instructions i
   expect events(effects).size == 150
 }
 
-test "a hello's chase has the next number and its wait, and runs beside the one before" {
+test "a hello's chase has the next number, runs beside the one before, and changes no wait" {
   var depot = depot_knowing(pointer(2, 2))
   _ = depot.submit(instruction(0), 0s)
-  expect depot.pull_in(3, 5s).has(:set_timer(10m, :confirmation_due(here, attempt(2))))
+  expect depot.pull_in(3, 5s).has(:note(attempt(2), here, :offered))
   expect depot.answer_due(first_ticket).has(:note(attempt(1), here, :offered))
-  expect depot.confirmation_due(attempt(1), 5m) == []
-  expect offered(depot.confirmation_due(attempt(2), 10m + 5s)) == [0]
+
+  effects = depot.confirmation_due(round(1), 5m)
+  expect effects.has(:note(attempt(3), here, :offered))
+  expect effects.has(:set_timer(10m, :confirmation_due(here, round(2))))
 }
 
 test "a repeated or overtaken hello is only welcomed, even after a crash" {

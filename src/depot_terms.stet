@@ -52,19 +52,23 @@ spec fn Depot.advances(self, chase: Chase, effects: [Effect]) -> Bool {
   }
 }
 
-// An instruction's latest chase sets out, with a timer that begins another within the hour in case
-// it's lost.
-spec fn Depot.begins_chase(self, id: InstructionId, effects: [Effect]) -> Bool {
+// An instruction's latest chase sets out. If it's timed, so does a timer that begins another within
+// the hour in case it's lost.
+spec fn Depot.begins_chase(self, id: InstructionId, kind: ChaseKind, effects: [Effect]) -> Bool {
   entry = @outbox.get(id) else return false
   chase = Chase { instruction: entry.instruction, attempt: entry.attempts, trail: Trail.new(@id) }
-  @advances(chase, effects) and any effect in effects {
-    effect is :set_timer(wait, timer) and wait <= 1h and timer == :confirmation_due(@id, chase.id())
-  }
+  retry: Timer = :confirmation_due(@id, Round { instruction: id, number: entry.rounds })
+  @advances(chase, effects)
+    and if kind is :timed {
+      any effect in effects {
+        effect is :set_timer(wait, timer) and wait <= 1h and timer == retry
+      }
+    }
 }
 
 // This is the timer for an instruction's next timed chase, and not one that's out of date.
 spec fn Depot.awaits(self, timer: Timer) -> Bool {
-  timer is :confirmation_due(_, chase) and @outbox.get(chase.instruction)?.attempts == chase.attempt
+  timer is :confirmation_due(_, round) and @outbox.get(round.instruction)?.rounds == round.number
 }
 
 // The same timers as before will begin chases, and no more of that kind are set.
@@ -117,9 +121,15 @@ pub spec fn Depot.begins_only_wanted(
 }
 
 // A chase begins, unless the instruction is replaced or late.
-spec fn Depot.chases_if_wanted(self, id: InstructionId, now: Duration, effects: [Effect]) -> Bool {
+spec fn Depot.chases_if_wanted(
+  self,
+  id: InstructionId,
+  kind: ChaseKind,
+  now: Duration,
+  effects: [Effect],
+) -> Bool {
   entry = @outbox.get(id) else return false
-  if @wants(entry.instruction, now) { @begins_chase(id, effects) }
+  if @wants(entry.instruction, now) { @begins_chase(id, kind, effects) }
 }
 
 // That goes for every instruction that was in the outbox for this truck.
@@ -131,7 +141,7 @@ spec fn Depot.hands_over(
   effects: [Effect],
 ) -> Bool {
   every id, entry in before.outbox {
-    if entry.instruction.truck == truck { @chases_if_wanted(id, now, effects) }
+    if entry.instruction.truck == truck { @chases_if_wanted(id, :extra, now, effects) }
   }
 }
 

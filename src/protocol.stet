@@ -3,7 +3,7 @@
 // A node uses no network or clock itself. It's handed one packet or timer at a time, and returns
 // the effects that it wants. Any packet may be lost, late or repeated.
 import ./chase { Chase, ChaseId, Outcome, Reason, Trail }
-import ./ids { DepotId, TruckId }
+import ./ids { DepotId, InstructionId, TruckId }
 import ./pointers { Pointer }
 
 // A depot's number for a chase that it's holding, which answers and timers quote.
@@ -34,10 +34,13 @@ pub type Packet =
   | down(from: DepotId, to: TruckId, Downlink)
   | across(from: DepotId, to: DepotId, Crosslink)
 
+// An instruction's timed chases are its rounds, which are numbered from 1.
+pub data Round { instruction: InstructionId, number: Int }
+
 pub type Timer =
   | repeat_hello(TruckId, moves: Int)
   | answer_due(DepotId, Ticket)
-  | confirmation_due(DepotId, ChaseId)
+  | confirmation_due(DepotId, Round)
 
 // Something that happened to a chase, for the report.
 pub type Event =

@@ -197,8 +197,8 @@ fn Simulation.ring(edit self, timer: Timer) -> List<Effect> {
   match timer {
     :repeat_hello(truck, moves) => @trucks[Int(truck)].repeat_hello(moves)
     :answer_due(at, ticket) => @sites[Int(at)].if_up((edit depot) => depot.answer_due(ticket))
-    :confirmation_due(at, chase) =>
-      @sites[Int(at)].if_up((edit depot) => depot.confirmation_due(chase, @now))
+    :confirmation_due(at, round) =>
+      @sites[Int(at)].if_up((edit depot) => depot.confirmation_due(round, @now))
   }
 }
 
