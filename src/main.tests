@@ -1043,3 +1043,25 @@ test "a truck that calls for a second doesn't cost an instruction its deadline" 
     expect run_command("", input: passing_by) == CommandResult { stdout: passing_by_report }
   })
 }
+
+test "a comment isn't taken for depots, or for words to the driver" with scenarios {
+  roads = """
+    road York Leeds# the north
+    road Derby Stoke# the south
+    truck T at Derby
+    1:00 tell T via York "Go"
+    """
+  tell = """
+    road A B
+    truck T at A
+    1:00 tell T via A "Use gate 4" # was "Use gate 9"
+    """
+  (input, line, limit) = each(
+    (roads, 1, "a road's line can't have a #"),
+    (tell, 3, "only a tell's first quote can have a # after it"),
+  )
+  stderr = "follow: line {line}: a comment needs a line of its own, and {limit}\n"
+  with_tool(() => {
+    expect run_command("", input: input) == CommandResult { exit_code: 1, stderr }
+  })
+}
