@@ -120,14 +120,34 @@ test "a comment after a road isn't read as more depots" {
     == "line 1: a comment needs a line of its own, and a depot's name can't begin with #"
 }
 
-test "a comment after any line is refused, or else changes nothing" (remark: Text) {
+// Nothing, ordinary white space, the three no-break spaces, and a mixture.
+const gaps: List<Text> = ["", " ", "\t", "\u{a0}", "\u{2007}", "\u{202f}", " \u{a0}\u{3000}\u{b} "]
+
+test "a comment after any line is refused, or else changes nothing" (remark: Text, seed: u64) {
+  var rng = random.new(seed)
   lines = every_form.lines()
   at = each(0..lines.size)
 
-  // A line break would end the comment, and a tell's text runs to the last quote on its line.
-  comment = each(" #", "\t# ") + remark.split_in(ascii_set("\r\n\"")).join(" ")
+  // A line break would end the comment.
+  words = remark.split_in(ascii_set("\r\n")).join(" ")
+  comment = gaps[rng.below(gaps.size)] + each("#{words}", "# {words}", "# was \"{words}\"")
   text = List.filled_by(lines.size, n => lines[n] + if n == at { comment } else { "" }).join("\n")
   expect complaint(text) is not none or parse(text) == parse(every_form)
+}
+
+test "a comment after a road or a tell is named as the mistake" {
+  line = each("road A", "road A C", `1:00 tell T via A "Go"`, `1:00 tell T via A about a "" "b"`)
+  comment = gaps[each(0..gaps.size)] + each("#", "#4", "# the north", `# was "Stop"`, `#"`)
+  expect complaint("road A B\ntruck T at A\n{line}{comment}") is some(message)
+    and message.starts_with("line 3: a comment needs a line of its own")
+}
+
+test "any other # in a text, a subject or a truck's name is kept" {
+  text = each("#12", " # 12", "dock #2", `"bay 4", #2`, `#"`, `"a" b #`)
+  name = each("#", "#7", "T#7")
+  scenario = parse("road A B\ntruck {name} at A\n1:00 tell {name} via A about {name} \"{text}\"")
+  expect scenario.truck_name(van) == name
+  expect scenario.instructions[0].subject == name and scenario.instructions[0].text == text
 }
 
 test "a file whose lines end in CR alone isn't taken for one long comment" {
