@@ -65,6 +65,8 @@
 - A deadline isn't a step, so it doesn't make a run longer.
 - Withdrawals are checked once every line has been read, even those after `--until`. So any other
   mistake on a line is reported first.
+- The white space between a quote and a `#` is any that Unicode counts as such. Characters of no
+  width, such as U+200B and U+FEFF, aren't white space.
 - Each `tell` line is its own instruction, even if its text is the same as another's. They're
   numbered and reported in the file's order, and those after `--until` are left out.
 - An instruction stops counting as waiting when it's shown, even if its first depot hasn't heard.

@@ -77,8 +77,13 @@ A name is one word, and has to be declared above its first use. A time is H:MM o
 next morning is 33:00. Timed lines can be in any order. An instruction's text runs from the first
 quote on its line to the last, so it can have quotes inside it.
 
-A line that begins with `#` is a comment. A comment needs a line of its own, and a depot's name
-can't begin with `#`. A line ends with LF, CR LF or CR.
+A line ends with LF, CR LF or CR. One that begins with `#` is a comment. A comment needs a line of
+its own, so these two are mistakes:
+- a `road` line with a `#` anywhere in it, which means that no depot's name can have one;
+- a `tell` in which any quote after the first is followed by `#`, at once or after white space,
+  no-break spaces included.
+
+Any other `#` in a text, a subject or a truck's name is allowed.
 
 ## Corrections, withdrawals and deadlines
 

@@ -1,4 +1,5 @@
 // The map, journeys, instructions and faults of one run, and how they're read from text.
+import unicode
 import ./chase { Instruction, Topic }
 import ./ids { DepotId, InstructionId, TruckId }
 import ./network { Fault, Percent }
@@ -49,6 +50,12 @@ fn mistake_on(line_number: Int, message: Str) -> Mistake {
   mistake("line {line_number}: {message}")
 }
 
+// A road takes any number of names and a tell's text runs to the last quote, so either could take
+// in a comment's words. No other line has room for them.
+fn stray_comment(limit: Str) -> Mistake {
+  mistake("a comment needs a line of its own, and {limit}")
+}
+
 pub fn parse(text: Str) -> Scenario {
   var scenario = Scenario {}, line_numbers = List<Int>()  // Each instruction has one.
   with_lf_endings = text.replace("\r\n", "\n").replace("\r", "\n")
@@ -66,9 +73,10 @@ pub fn parse(text: Str) -> Scenario {
 fn Scenario.add_line(edit self, line: Str) {
   (head, after_quote) = line.cut('"')
   match (head.words().list(), after_quote) {
+    (["road", ..], _) if line.has('#') => fail stray_comment("a road's line can't have a #")
     (["road", _, _, ..], none) => {
       var stops = List<DepotId>()
-      for name in head.words().list()[1..] { stops.push(@declare_depot(name)) }
+      for name in head.words().list()[1..] { stops.push(DepotId(@depots.add(name))) }
       @roads.lay(stops)
     }
     (["road", ..], _) => fail mistake("expected: road DEPOT DEPOT...")
@@ -91,6 +99,8 @@ fn Scenario.add_line(edit self, line: Str) {
 fn Scenario.parse_action(self, at: Duration, words: [Str], after_quote: Str?) -> Action {
   match (words, after_quote) {
     (["move", truck, "to", depot], none) => :move(@truck(truck), @depot(depot))
+    (["tell", ..], some(quoted)) if has_hash_after_quote(quoted) =>
+      fail stray_comment("only a tell's first quote can have a # after it")
     (["tell", truck, "via", depot, ..], some(quoted)) => {
       (subject, deadline) = parse_terms(at, words[4..])
       text = quoted.strip_suffix("\"") else fail mistake("the line has to end with a quote")
@@ -110,6 +120,10 @@ fn Scenario.parse_action(self, at: Duration, words: [Str], after_quote: Str?) ->
     (["delay", shortest, "to", longest], none) => :fault(parse_delay(shortest, longest))
     else => fail misuse(words.first() else "")
   }
+}
+
+fn has_hash_after_quote(text: Str) -> Bool {
+  text.split('"').list()[1..].any(after => unicode.trim(after).starts_with("#"))
 }
 
 // Reads the subject and the deadline that may come before a tell's text.
@@ -160,15 +174,6 @@ fn parse_delay(low: Str, high: Str) -> Fault {
     (some(shortest), some(longest)) if shortest <= longest => :delay(shortest, longest)
     else => fail mistake("expected whole seconds, the shorter first, such as 1s to 30s")
   }
-}
-
-// A road takes any number of names, so it would otherwise take a comment's words for depots.
-fn Scenario.declare_depot(edit self, name: Str) -> DepotId {
-  if name.starts_with("#") {
-    fail mistake("a comment needs a line of its own, and a depot's name can't begin with #")
-  }
-
-  DepotId(@depots.add(name))
 }
 
 fn Scenario.depot(self, name: Str) -> DepotId {

@@ -117,7 +117,7 @@ test "a map in two pieces is refused" {
 
 test "a comment after a road isn't read as more depots" {
   expect complaint("road York Leeds  # the north\nroad Derby Stoke  # the south")
-    == "line 1: a comment needs a line of its own, and a depot's name can't begin with #"
+    == "line 1: a comment needs a line of its own, and a road's line can't have a #"
 }
 
 // Nothing, ordinary white space, the three no-break spaces, and a mixture.
