@@ -1065,3 +1065,39 @@ test "a comment isn't taken for depots, or for words to the driver" with scenari
     expect run_command("", input: input) == CommandResult { exit_code: 1, stderr }
   })
 }
+
+test "the report keeps a tab and direction marks, but not an escape or an override" with scenarios {
+  input = """
+    road A B
+    truck T at A
+    1:00 tell T via A "Bay 4\t12 pallets"
+    1:01 tell T via A "\u{5e9}\u{5e2}\u{5e8} 4\u{200f}, \u{200e}B2, \u{61c}5"
+    1:02 tell T via A "a\u{1b}[2Jb\u{202e}c"
+    """
+  stdout = """
+    #1 "Bay 4\t12 pallets" for T, sent via A at 01:00:00
+      Chase 1
+        01:00:00  A offers it to T
+        01:00:01  T SHOWS it. Trail: A
+        01:00:02  A hears that it was delivered
+
+    #2 "\u{5e9}\u{5e2}\u{5e8} 4\u{200f}, \u{200e}B2, \u{61c}5" for T, sent via A at 01:01:00
+      Chase 1
+        01:01:00  A offers it to T
+        01:01:01  T SHOWS it. Trail: A
+        01:01:02  A hears that it was delivered
+
+    #3 "a\u{fffd}[2Jb\u{fffd}c" for T, sent via A at 01:02:00
+      Chase 1
+        01:02:00  A offers it to T
+        01:02:01  T SHOWS it. Trail: A
+        01:02:02  A hears that it was delivered
+
+    At 03:02:00: 3 sent, 3 shown, 0 still waiting.
+    Packets: 8 sent, 0 lost by the network, 0 duplicated.
+
+    """
+  with_tool(() => {
+    expect run_command("", input: input) == CommandResult { stdout }
+  })
+}
