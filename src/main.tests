@@ -1101,3 +1101,26 @@ test "the report keeps a tab and direction marks, but not an escape or an overri
     expect run_command("", input: input) == CommandResult { stdout }
   })
 }
+
+// Controls but the tab, line and paragraph separators, direction overrides, embeddings and
+// isolates, and the private characters that stand for bytes that aren't UTF-8.
+fn could_spoil(code: Int) -> Bool {
+  code is 0..=8 | 0xa..=0x1f | 0x7f..=0x9f | 0x2028..=0x202e | 0x2066..=0x2069 | 0x10fe80..=0x10feff
+}
+
+test "every character in a text is printed as it is, unless it could spoil the report"
+    with scenarios {
+  plane = each(0..=16)
+  var text = "", expected = ""
+  for code in plane * 0x10000..(plane + 1) * 0x10000 {
+    char = Char.of(u32(code)) else continue
+    if char is '\n' | '\r' | '"' { continue }  // These would end the line or the text.
+    text.push_char(char)
+    expected.push_char(if could_spoil(code) { '\u{fffd}' } else { char })
+  }
+
+  with_tool(() => {
+    output = run_command("", input: "road A B\ntruck T at A\n1:00 tell T via A \"{text}\"").stdout
+    expect output.lines()[0] == "#1 \"{expected}\" for T, sent via A at 01:00:00"
+  })
+}
