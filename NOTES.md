@@ -76,5 +76,7 @@
   nearest eight depots that it asked, and counts the rest.
 - A lead is reported only if it's news to the depot, and the depot still holds the chase that
   asked. So a chase may follow a pointer that another's search found, with no line to say so.
-- The report prints a tab, or any other control character, as the replacement character U+FFFD.
+- The report prints tabs and the direction marks U+200E, U+200F and U+061C as they are. It prints
+  U+FFFD for any other control character or change of direction, for a line or paragraph separator,
+  and for the private characters U+10FE80 to U+10FEFF.
 - A time or a delay can have at most 1,000,000 hours, which keeps the clock's arithmetic exact.

@@ -201,7 +201,8 @@ without faults and of drops in a storm:
 - That a run tells each depot the right time.
 - The order of handing in and of chases after a restart, and that it chases nothing twice.
 - Reading scenarios, including their mistakes and the times and numbers that say which is newer.
-- The report's lines, including that it has one SHOWS or DROPS line for each first arrival.
+- The report's lines, including that it has one SHOWS or DROPS line for each first arrival, and
+  which characters it replaces.
 
 A week of 400 depots, 500 trucks and 10,000 instructions (test/large.sh) takes about a second and
 100 MB, or ten seconds and 630 MB if packets take one to two minutes. Every event is kept for the
