@@ -1,8 +1,7 @@
 # Notes
 
 ## Open questions about the spec
-- **Should a hello begin a chase for what's late or replaced at that depot?** Here it doesn't,
-  though the depot hasn't heard that it was delivered or dropped, because rule 9 forbids it.
+None.
 
 ## Rules that must always hold
 1. A depot's pointer to a truck is replaced only by one with a higher move count.

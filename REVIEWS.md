@@ -114,3 +114,8 @@ Each follows the rules as written, and could hurt a user. Worst first, numbered 
 
 11. **The report spoils some ordinary text.** A tab in an instruction is printed as U+FFFD, as
     NOTES.md says. So is the invisible right-to-left mark (U+200F) of Hebrew or Arabic text.
+
+## What the owner decided
+
+Cases 1, 7, 8, 9 and 11 were faults, and are fixed. Cases 2 to 6 and 10 are settled as built, and so
+is the question in case 2: a hello begins no chase for what's late or replaced.

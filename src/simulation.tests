@@ -203,3 +203,15 @@ test "a late instruction that overtakes a withdrawal leaves the driver with what
   expect drops == [:too_late, :replaced(InstructionId(2))]
   expect simulation.truck(van).screen.map(shown => shown.id) == [InstructionId(0)]
 }
+
+test "a correction that never reaches the truck still cancels a withdrawal at its depot" {
+  simulation = run([
+    `0:30 tell T via A about gate "Use gate 4"`,
+    stranding,
+    "4:00 withdraw gate from T via A",
+    `4:10 tell T via A about gate by 4:30 "Use gate 9"`,
+    "5:00 move T to A",
+  ])
+  expect simulation.truck(van).outcomes.keys() == [InstructionId(0)]
+  expect simulation.truck(van).screen.map(shown => shown.id) == [InstructionId(0)]
+}
