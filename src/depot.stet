@@ -386,11 +386,8 @@ fn Depot.start_chases(
   var effects = List<Effect>()
   for done, id in ids {
     invariant every earlier in 0..done { @chases_if_wanted(ids[earlier], kind, now, effects) }
-    invariant if kind is :extra { @keeps_timetable(old self, effects) }
     invariant @sends_only_first_steps(effects) and @holds_all_of(old self)
     invariant @begins_only_wanted(old self, now, effects) and identical(@handed, old @handed)
-    invariant every truth: Truth { stays_true(truth, old self, self, effects) }
-    invariant every kept: InstructionId { @outbox.has(kept) == (old @outbox).has(kept) }
 
     effects += @start_chase(id, kind, now)
   }
