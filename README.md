@@ -110,9 +110,9 @@ on the subject, but chases that are under way run their course. An instruction t
 its truck when the run ends counts as dropped for whichever of those two came first, and N is then
 the first newer one that the depot was handed. The report lists every drop under `Dropped:`.
 
-So a correction that never reaches the truck can still cancel a withdrawal at its depot. If "Use
-gate 9" is handed in there before the withdrawal of gate 4 has got through, and then misses its own
-deadline, the depot chases neither again, and the driver still has gate 4.
+So a correction that never reaches the truck can still cancel a withdrawal at its depot. Say that
+gate 4 is withdrawn while the truck is out of reach, and the same depot is then handed "Use gate 9",
+which misses its deadline. The depot chases neither again, and the driver still has gate 4.
 
 A depot that restarts is handed all that was sent via it while it was down before it begins any
 chase, so it doesn't send what one of those replaces.
