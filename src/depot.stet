@@ -450,6 +450,9 @@ fn Depot.pass_on(edit self, ticket: Ticket, chase: Chase, tries: Int) -> List<Ef
 
   claim @sends_only(chase, result) and @advances(chase, result)
   claim @held.get(ticket)?.chase == chase
+  claim every other: Ticket {
+    other == ticket or @held.get(other) == (old @held).get(other)
+  }
 
   (some(pointer), some(packet)) = (@pointer_for(chase), @next_step(ticket, chase))
     else return [@note(chase, :no_pointer)] + @search(ticket, chase, 1)
