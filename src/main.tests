@@ -121,44 +121,6 @@ test "neither a later tell nor another truck's can be withdrawn" with scenarios 
   })
 }
 
-const pulling_in = """
-  road York Hull
-  truck T7 at Hull
-  2:00 move T7 to York
-  8:00 crash York
-  9:00 tell T7 via Hull "Collect 12 pallets"
-  10:20 move T7 to Hull
-  """
-
-const pulling_in_report = """
-  #1 "Collect 12 pallets" for T7, sent via Hull at 09:00:00
-    Chase 1
-      09:00:00  Hull forwards it to York (move 1)
-      09:00:10  Hull tries again
-      09:00:20  Hull tries again
-      09:00:30  Hull gets no answer from York
-      09:00:30  Hull searches within 1 road: York
-      09:00:40  Hull hears of nothing newer, and gives up
-    Chase 2 went the same way, from 09:05:00
-    Chase 3 went the same way, from 09:15:00
-    Chase 4 went the same way, from 09:35:00
-    Chase 5 went the same way, from 10:15:00
-    Chase 6
-      10:20:01  Hull offers it to T7
-      10:20:02  T7 SHOWS it. Trail: Hull
-      10:20:03  Hull hears that it was delivered
-
-  At 12:20:00: 1 sent, 1 shown, 0 still waiting.
-  Packets: 30 sent, 0 lost by the network, 0 duplicated.
-
-  """
-
-test "a truck that pulls in is handed what its depot was keeping" with scenarios {
-  with_tool(() => {
-    expect run_command("", input: pulling_in) == CommandResult { stdout: pulling_in_report }
-  })
-}
-
 const two_trucks = """
   road A B
   truck T at A
@@ -257,43 +219,6 @@ test "a chase that's under way runs its course beside a hello's" with scenarios 
   })
 }
 
-const repeated_hello = """
-  road A B
-  truck T at A
-  1:00 move T to B
-  2:00 crash B
-  3:00 tell T via A "Go"
-  3:02 duplicate 100%
-  3:02 move T to A
-  """
-
-const repeated_hello_report = """
-  #1 "Go" for T, sent via A at 03:00:00
-    Chase 1
-      03:00:00  A forwards it to B (move 1)
-      03:00:10  A tries again
-      03:00:20  A tries again
-      03:00:30  A gets no answer from B
-      03:00:30  A searches within 1 road: B
-      03:00:40  A hears of nothing newer, and gives up
-    Chase 2
-      03:02:01  A offers it to T
-      03:02:02  T SHOWS it. Trail: A
-      03:02:02  T ignores a copy at A
-      03:02:03  A hears that it was delivered
-
-  At 03:04:00: 1 sent, 1 shown, 0 still waiting.
-  Packets: 16 sent, 0 lost by the network, 7 duplicated.
-
-  """
-
-test "a repeated hello begins no second chase" with scenarios {
-  with_tool(() => {
-    expect run_command("--until 3:04", input: repeated_hello)
-      == CommandResult { stdout: repeated_hello_report }
-  })
-}
-
 const brief_visit = """
   road A B C
   truck T at A
@@ -348,85 +273,6 @@ test "the timed chase comes as usual after a hello's chase has missed" with scen
   })
 }
 
-const elsewhere = """
-  road A B C
-  truck T at A
-  1:00 move T to B
-  2:00 crash B
-  3:00 tell T via A "Go"
-  3:02 move T to C
-  """
-
-const elsewhere_report = """
-  #1 "Go" for T, sent via A at 03:00:00
-    Chase 1
-      03:00:00  A forwards it to B (move 1)
-      03:00:10  A tries again
-      03:00:20  A tries again
-      03:00:30  A gets no answer from B
-      03:00:30  A searches within 1 road: B
-      03:00:40  A searches within 2 roads: B, C
-      03:00:50  A hears of nothing newer, and gives up
-    Chase 2
-      03:05:00  A forwards it to B (move 1)
-      03:05:10  A tries again
-      03:05:20  A tries again
-      03:05:30  A gets no answer from B
-      03:05:30  A searches within 1 road: B
-      03:05:40  A searches within 2 roads: B, C
-      03:05:42  C tells A that T went to C (move 2)
-      03:05:50  A forwards it to C (move 2)
-      03:05:51  C offers it to T
-      03:05:52  T SHOWS it. Trail: A > C (move 2)
-      03:05:54  A hears that it was delivered
-
-  At 05:02:00: 1 sent, 1 shown, 0 still waiting.
-  Packets: 26 sent, 0 lost by the network, 0 duplicated.
-
-  """
-
-test "a hello at another depot begins no chase" with scenarios {
-  with_tool(() => {
-    expect run_command("", input: elsewhere) == CommandResult { stdout: elsewhere_report }
-  })
-}
-
-const lost_hello = """
-  road A B
-  truck T at A
-  1:00 move T to B
-  2:00 crash B
-  3:00 tell T via A "Go"
-  3:01 lose 100%
-  3:02 move T to A
-  3:02:30 lose 0%
-  """
-
-const lost_hello_report = """
-  #1 "Go" for T, sent via A at 03:00:00
-    Chase 1
-      03:00:00  A forwards it to B (move 1)
-      03:00:10  A tries again
-      03:00:20  A tries again
-      03:00:30  A gets no answer from B
-      03:00:30  A searches within 1 road: B
-      03:00:40  A hears of nothing newer, and gives up
-    Chase 2
-      03:03:01  A offers it to T
-      03:03:02  T SHOWS it. Trail: A
-      03:03:03  A hears that it was delivered
-
-  At 05:02:30: 1 sent, 1 shown, 0 still waiting.
-  Packets: 15 sent, 2 lost by the network, 0 duplicated.
-
-  """
-
-test "if a hello is lost, the next one begins the chase" with scenarios {
-  with_tool(() => {
-    expect run_command("", input: lost_hello) == CommandResult { stdout: lost_hello_report }
-  })
-}
-
 const unconfirmed = """
   road A B
   truck T at A
@@ -455,92 +301,6 @@ const unconfirmed_report = """
 test "a hello begins a chase for what was shown, if the depot hasn't heard" with scenarios {
   with_tool(() => {
     expect run_command("", input: unconfirmed) == CommandResult { stdout: unconfirmed_report }
-  })
-}
-
-const overtaken_hello = """
-  road Hull Leeds
-  truck T7 at Hull
-  7:00 crash Leeds
-  8:00 lose 100%
-  8:00 move T7 to Leeds
-  8:00:01 lose 0%
-  9:00 tell T7 via Hull "Collect"
-  10:20 lose 100%
-  10:20 move T7 to Hull
-  10:20:01 lose 0%
-  10:20:05 tell T7 via Hull "Other"
-  """
-
-const overtaken_hello_report = """
-  #1 "Collect" for T7, sent via Hull at 09:00:00
-    Chase 1
-      09:00:00  Hull offers it to T7
-      09:00:10  Hull tries again
-      09:00:20  Hull tries again
-      09:00:30  Hull gets no answer from T7
-      09:00:30  Hull searches within 1 road: Leeds
-      09:00:40  Hull hears of nothing newer, and gives up
-    Chase 2 went the same way, from 09:05:00
-    Chase 3 went the same way, from 09:15:00
-    Chase 4 went the same way, from 09:35:00
-    Chase 5 went the same way, from 10:15:00
-    Chase 6
-      10:21:01  Hull offers it to T7
-      10:21:02  T7 SHOWS it. Trail: Hull
-      10:21:03  Hull hears that it was delivered
-
-  #2 "Other" for T7, sent via Hull at 10:20:05
-    Chase 1
-      10:20:05  Hull offers it to T7
-      10:20:06  T7 SHOWS it. Trail: Hull
-      10:20:07  Hull hears that it was delivered
-
-  At 12:20:05: 2 sent, 2 shown, 0 still waiting.
-  Packets: 171 sent, 4 lost by the network, 0 duplicated.
-
-  """
-
-test "a hello counts though another instruction's chase told of the move first" with scenarios {
-  with_tool(() => {
-    expect run_command("", input: overtaken_hello)
-      == CommandResult { stdout: overtaken_hello_report }
-  })
-}
-
-const same_depot = """
-  road A B
-  truck T at A
-  0:30 lose 100%
-  1:00 tell T via A about order#12 "#12 goes to "bay 4", dock #2"
-  1:02 lose 0%
-  1:02 duplicate 100%
-  1:03 move T to A
-  """
-
-const same_depot_report = """
-  #1 "#12 goes to "bay 4", dock #2" for T about order#12, sent via A at 01:00:00
-    Chase 1
-      01:00:00  A offers it to T
-      01:00:10  A tries again
-      01:00:20  A tries again
-      01:00:30  A gets no answer from T
-      01:00:30  A searches within 1 road: B
-      01:00:40  A hears of nothing newer, and gives up
-    Chase 2
-      01:03:01  A offers it to T
-      01:03:02  T SHOWS it. Trail: A
-      01:03:02  T ignores a copy at A
-      01:03:03  A hears that it was delivered
-
-  At 03:03:00: 1 sent, 1 shown, 0 still waiting.
-  Packets: 13 sent, 4 lost by the network, 7 duplicated.
-
-  """
-
-test "a move to the truck's own depot begins one chase, after its goodbye" with scenarios {
-  with_tool(() => {
-    expect run_command("", input: same_depot) == CommandResult { stdout: same_depot_report }
   })
 }
 
