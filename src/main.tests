@@ -1,8 +1,7 @@
-// These tests run the real main on a simulated machine.
+// These tests run the real main on a simulated machine, to check its options, its exit codes and
+// the characters that it prints. An example of a rule that depots or trucks follow goes in
+// example_runs/, which has a file for each subject.
 import server/scenarios { CommandResult, run_command }
-
-const broken_trail: [u8] = embed "../examples/broken-trail.txt"
-const broken_trail_report: [u8] = embed "../examples/broken-trail.out"
 
 fn with_tool(scene: fn()) { scenarios.run(main, autostart: false, scene) }
 
@@ -13,9 +12,14 @@ pub fn check_report(input: Str, expected: Str, arguments: Str = "") {
   })
 }
 
-test "the README's example" with scenarios {
-  check_report(broken_trail.utf8_lossy(), broken_trail_report.utf8_lossy())
+fn check_mistake(input: Str, message: Str) {
+  stderr = "follow: {message}\n"
+  with_tool(() => {
+    expect run_command("", input: input) == CommandResult { exit_code: 1, stderr }
+  })
 }
+
+// Options, and when a run ends.
 
 const stranded = """
   road A B
@@ -74,12 +78,7 @@ test "a seed repeats its run" with scenarios {
   })
 }
 
-test "an instruction's text can't control the terminal" with scenarios {
-  with_tool(() => {
-    output = run_command("", input: stranded.replace("Stop", "{Char(27)}[2J")).stdout
-    expect output.contains("[2J") and not output.has(27)
-  })
-}
+// Mistakes and exit codes.
 
 test "each kind of bad input has its message and exit code" with scenarios {
   with_tool(() => {
@@ -99,10 +98,7 @@ test "a deadline can be at its line's time, but not before it" with scenarios {
     8:00 tell T via A by 8:00 "Start"
     9:00 tell T via A by 8:59:59 "Use gate 4"
     """
-  stderr = "follow: line 4: the deadline is before the line's own time\n"
-  with_tool(() => {
-    expect run_command("", input: input) == CommandResult { exit_code: 1, stderr }
-  })
+  check_mistake(input, "line 4: the deadline is before the line's own time")
 }
 
 test "neither a later tell nor another truck's can be withdrawn" with scenarios {
@@ -115,10 +111,7 @@ test "neither a later tell nor another truck's can be withdrawn" with scenarios 
     9:00 withdraw gate from T via A
     10:00 move T to B
     """
-  stderr = "follow: line 6: there's no older tell for T about gate\n"
-  with_tool(() => {
-    expect run_command("", input: input) == CommandResult { exit_code: 1, stderr }
-  })
+  check_mistake(input, "line 6: there's no older tell for T about gate")
 }
 
 test "a comment isn't taken for depots, or for words to the driver" with scenarios {
@@ -137,9 +130,15 @@ test "a comment isn't taken for depots, or for words to the driver" with scenari
     (roads, 1, "a road's line can't have a #"),
     (tell, 3, "only a tell's first quote can have a # after it"),
   )
-  stderr = "follow: line {line}: a comment needs a line of its own, and {limit}\n"
+  check_mistake(input, "line {line}: a comment needs a line of its own, and {limit}")
+}
+
+// Which characters are printed.
+
+test "an instruction's text can't control the terminal" with scenarios {
   with_tool(() => {
-    expect run_command("", input: input) == CommandResult { exit_code: 1, stderr }
+    output = run_command("", input: stranded.replace("Stop", "{Char(27)}[2J")).stdout
+    expect output.contains("[2J") and not output.has(27)
   })
 }
 
@@ -151,7 +150,7 @@ test "the report keeps a tab and direction marks, but not an escape or an overri
     1:01 tell T via A "\u{5e9}\u{5e2}\u{5e8} 4\u{200f}, \u{200e}B2, \u{61c}5"
     1:02 tell T via A "a\u{1b}[2Jb\u{202e}c"
     """
-  stdout = """
+  expected = """
     #1 "Bay 4\t12 pallets" for T, sent via A at 01:00:00
       Chase 1
         01:00:00  A offers it to T
@@ -174,9 +173,7 @@ test "the report keeps a tab and direction marks, but not an escape or an overri
     Packets: 8 sent, 0 lost by the network, 0 duplicated.
 
     """
-  with_tool(() => {
-    expect run_command("", input: input) == CommandResult { stdout }
-  })
+  check_report(input, expected)
 }
 
 // Controls but the tab, line and paragraph separators, direction overrides, embeddings and
