@@ -1,7 +1,7 @@
 // These tests run the real main on a simulated machine, to check its options, its exit codes and
 // the characters that it prints. An example of a rule that depots or trucks follow goes in
 // example_runs/, which has a file for each subject.
-import server/scenarios { CommandResult, run_command }
+import server/scenarios { CommandResult, run_command, write_file }
 
 fn with_tool(scene: fn()) { scenarios.run(main, autostart: false, scene) }
 
@@ -78,6 +78,47 @@ test "a seed repeats its run" with scenarios {
   })
 }
 
+test "a scenario is read from the file that's named, whose lines may end in CR LF" with scenarios {
+  input = """
+    # Monday
+    road A B C
+    truck T at A
+    1:00 move T to B
+    2:00 move T to C
+    4:00 cut B C
+    5:00 tell T via A "Refuel"
+    5:00:05 crash B
+
+    """
+  expected = """
+    #1 "Refuel" for T, sent via A at 05:00:00
+      Chase 1
+        05:00:00  A forwards it to B (move 1)
+        05:00:01  B forwards it to C (move 2)
+        05:00:05  B crashes, and loses its copy
+      Chase 2
+        05:05:00  A forwards it to B (move 1)
+        05:05:10  A tries again
+        05:05:20  A tries again
+        05:05:30  A gets no answer from B
+        05:05:30  A searches within 1 road: B
+        05:05:40  A searches within 2 roads: B, C
+        05:05:42  C tells A that T went to C (move 2)
+        05:05:50  A forwards it to C (move 2)
+        05:05:51  C offers it to T
+        05:05:52  T SHOWS it. Trail: A > C (move 2)
+        05:05:54  A hears that it was delivered
+
+    At 07:00:05: 1 sent, 1 shown, 0 still waiting.
+    Packets: 23 sent, 1 lost by the network, 0 duplicated.
+
+    """
+  with_tool(() => {
+    write_file("plans/monday.txt", input.replace("\n", "\r\n"))
+    expect run_command("plans/monday.txt") == CommandResult { stdout: expected }
+  })
+}
+
 // Mistakes and exit codes.
 
 test "each kind of bad input has its message and exit code" with scenarios {
@@ -89,6 +130,16 @@ test "each kind of bad input has its message and exit code" with scenarios {
     expect run_command("--until noon")
       == CommandResult { exit_code: 2, stderr: "follow: --until takes a time, such as 9:30\n" }
   })
+}
+
+test "all the roads have to join up" with scenarios {
+  input = """
+    road York Leeds
+    road Derby Stoke
+    truck T at Derby
+    1:00 tell T via York "Go"
+    """
+  check_mistake(input, "no roads lead from York to Derby")
 }
 
 test "a deadline can be at its line's time, but not before it" with scenarios {

@@ -263,3 +263,54 @@ test "a withdrawal is shown only if there's something to withdraw" with scenario
     """
   check_report(input, expected)
 }
+
+test "a correction that misses its deadline still cancels a withdrawal at its depot"
+    with scenarios {
+  input = """
+    road A B
+    truck T at A
+    1:00 tell T via A about gate "Use gate 4"
+    2:00 move T to B
+    3:00 crash B
+    4:00 withdraw gate from T via A
+    4:10 tell T via A about gate by 4:30 "Use gate 9"
+    5:00 move T to A
+    """
+  expected = """
+    #1 "Use gate 4" for T about gate, sent via A at 01:00:00
+      Chase 1
+        01:00:00  A offers it to T
+        01:00:01  T SHOWS it. Trail: A
+        01:00:02  A hears that it was delivered
+
+    #2 withdrawal for T about gate, sent via A at 04:00:00
+      Chase 1
+        04:00:00  A forwards it to B (move 1)
+        04:00:10  A tries again
+        04:00:20  A tries again
+        04:00:30  A gets no answer from B
+        04:00:30  A searches within 1 road: B
+        04:00:40  A hears of nothing newer, and gives up
+      Chase 2 went the same way, from 04:05:00
+
+    #3 "Use gate 9" for T about gate by 04:30:00, sent via A at 04:10:00
+      Chase 1
+        04:10:00  A forwards it to B (move 1)
+        04:10:10  A tries again
+        04:10:20  A tries again
+        04:10:30  A gets no answer from B
+        04:10:30  A searches within 1 road: B
+        04:10:40  A hears of nothing newer, and gives up
+      Chase 2 went the same way, from 04:15:00
+      Chase 3 went the same way, from 04:25:00
+
+    Dropped:
+      #2 withdrawal for T about gate: replaced by #3
+      #3 "Use gate 9" for T about gate by 04:30:00: too late
+
+    At 07:00:00: 3 sent, 1 shown, 2 dropped, 0 still waiting.
+    Packets: 30 sent, 0 lost by the network, 0 duplicated.
+
+    """
+  check_report(input, expected)
+}
