@@ -1,9 +1,9 @@
 // Compares long runs without faults with a plain model, which knows each trail and pointer exactly.
 import random
-import ./pointers { Pointer }
-import ./samples { pointer, van }
-import ./scenario
-import ./simulation { Simulation }
+import ../pointers { Pointer }
+import ../samples { pointer, van }
+import ../scenario
+import ../simulation { Simulation }
 
 // One truck, and depots that stand in order along one road.
 data Model { truck: Pointer, pointers: List<Pointer?> }

@@ -1,31 +1,14 @@
 // Checks storms that have corrections, withdrawals and deadlines against a plain model. It takes
 // from a run only when each instruction first reached its truck, and works out the rest.
 import random { Rng }
-import ./chase { Instruction, Outcome }
-import ./ids { DepotId, TruckId }
-import ./report
-import ./scenario { Scenario, Step }
-import ./simulation { Simulation }
-import ./storms { corrects }
-import ./times
-
-// The times are coarse, so that lines often tie with each other and with deadlines.
-fn corrections(edit rng: Rng, depot_count: Int) -> Text {
-  var text = ""
-  for _ in 0..rng.between(1, 30) {
-    (at, truck, subject) = (30s * rng.below(30), rng.below(storms.truck_count), rng.below(3))
-    about = if subject > 0 { "about s{subject}" } else { "" }
-    deadline = at + 30s * rng.below(12) + [0s, 1s, 29s][rng.below(3)]
-    due = if rng.below(2) == 0 { "by {times.format(deadline)}" } else { "" }
-    text += "{times.format(at)} tell T{truck} via D{rng.below(depot_count)} {about} {due} \"Go\"\n"
-    while subject > 0 and rng.below(3) == 0 {
-      later = times.format(at + 30s * rng.below(6))
-      text += "{later} withdraw s{subject} from T{truck} via D{rng.below(depot_count)}\n"
-    }
-  }
-
-  text
-}
+import ../chase { Instruction, Outcome }
+import ../ids { DepotId, TruckId }
+import ../report
+import ../scenario { Scenario, Step }
+import ../simulation { Simulation }
+import ./checks { check_chases, check_showings }
+import ./draws { corrections, draw_depot_count, network_repairs, storm }
+import ./timeline { corrects, given_up, handed_in, instructions }
 
 // What the trucks should have done with each instruction, by its number.
 fn truck_outcomes(plan: Scenario, run: Simulation) -> List<Outcome?> {
@@ -58,37 +41,6 @@ fn truck_outcomes(plan: Scenario, run: Simulation) -> List<Outcome?> {
   outcomes
 }
 
-// What a depot was handed and when, in order, going by the scenario alone.
-fn handed_in(plan: Scenario, depot: DepotId, until: Duration) -> List<(Duration, Instruction)> {
-  var handed = List<(Duration, Instruction)>(), queue = List<Instruction>(), is_up = true
-  for step in plan.steps.filter(step => step.at <= until).sorted_by(step => step.at) {
-    if step.action is :tell(via, told) and via == depot { queue.push(told) }
-    if step.action == :crash(depot) { is_up = false }
-    if step.action == :restart(depot) { is_up = true }
-    if is_up {
-      handed += replace(edit queue, []).map(told => (step.at, copy told))
-    }
-  }
-
-  handed
-}
-
-// When and why the first depot gave up an instruction, if it has.
-fn given_up(
-  plan: Scenario,
-  via: DepotId,
-  told: Instruction,
-  until: Duration,
-) -> (Duration, Outcome)? {
-  var causes = List<(Duration, Outcome)>()
-  if told.deadline is some(deadline) { causes.push((deadline + 500ms, :dropped(:too_late))) }
-  for (at, other) in handed_in(plan, via, until) {
-    if corrects(other, told) { causes.push((at, :dropped(:replaced(other.id)))) }
-  }
-
-  causes.sorted_by(cause => cause.0).first_where(cause => cause.0 <= until)
-}
-
 // The list that the report should have an instruction in, and the reason that it should give.
 fn listing(outcome: Outcome?) -> List<Text> {
   match outcome {
@@ -117,9 +69,9 @@ fn check_against_model(plan: Scenario, run: Simulation) -> Int {
   var lines = List<Text>(), fates = List<Outcome?>()
   report.write(plan, run, line => lines.push(line))
   outcomes = truck_outcomes(plan, run)
-  for (via, told) in storms.instructions(plan, run.now) {
-    storms.check_showings(plan, run, via, told)
-    storms.check_chases(plan, run, via, told)
+  for (via, told) in instructions(plan, run.now) {
+    check_showings(plan, run, via, told)
+    check_chases(plan, run, via, told)
     (outcome, stop) = (outcomes[Int(told.id)], given_up(plan, via, told, run.now))
     history = run.log.filter(entry => entry.chase.instruction == told.id)
     for entry in history {
@@ -149,9 +101,9 @@ test "each drop is as the model says, and nothing still waits once a storm is re
   is_large: Bool,
 ) {
   var rng = random.new(seed)
-  depot_count = storms.draw_depot_count(edit rng, is_large)
-  var text = storms.storm(edit rng, depot_count) + corrections(edit rng, depot_count)
-  text += storms.network_repairs(depot_count)
+  depot_count = draw_depot_count(edit rng, is_large)
+  var text = storm(edit rng, depot_count) + corrections(edit rng, depot_count)
+  text += network_repairs(depot_count)
   for depot in 0..depot_count { text += "1:00 restart D{depot}\n" }
 
   plan = scenario.parse(text)
@@ -215,8 +167,8 @@ fn is_undisturbed(
 
 test "if no packet is lost, a driver who pulls in waits only for a hello and an offer" (seed: u64) {
   var rng = random.new(seed)
-  depot_count = storms.draw_depot_count(edit rng, is_large: false)
-  text = storms.storm(edit rng, depot_count) + corrections(edit rng, depot_count)
+  depot_count = draw_depot_count(edit rng, is_large: false)
+  text = storm(edit rng, depot_count) + corrections(edit rng, depot_count)
   lines = text.lines().filter(line => not line.contains(" lose ") and not line.contains(" delay "))
   (shortest, longest) = each((1, 1), (0, 1), (0, 20))
   plan = scenario.parse("0:00 delay {shortest}s to {longest}s\n" + lines.join("\n"))

@@ -1,0 +1,130 @@
+// Helpers that work out what should have happened in a run, and when, from its scenario alone.
+// They're a plain model, so they use none of the code that runs it.
+import ../chase { Instruction, Outcome }
+import ../ids { DepotId, TruckId }
+import ../scenario { Action, Scenario }
+import ./draws { longest_delay }
+
+pub fn instructions(plan: Scenario, until: Duration) -> List<(DepotId, Instruction)> {
+  plan.steps.filter_map(step => {
+    if step.at <= until and step.action is :tell(via, instruction) {
+      (via, instruction)
+    } else {
+      none
+    }
+  })
+}
+
+pub fn corrects(a: Instruction, b: Instruction) -> Bool {
+  is_later = a.sent_at > b.sent_at or (a.sent_at == b.sent_at and Int(a.id) > Int(b.id))
+  a.truck == b.truck and a.subject is not none and a.subject == b.subject and is_later
+}
+
+// Where the truck was after each of its moves up to a time, going by the scenario alone.
+pub fn journey(plan: Scenario, truck: TruckId, until: Duration) -> List<DepotId> {
+  var stops: List<DepotId> = [plan.starts[Int(truck)]]
+  for step in plan.steps.sorted_by(step => step.at) {
+    if step.at <= until and step.action is :move(mover, to) and mover == truck { stops.push(to) }
+  }
+
+  stops
+}
+
+// A truck's stay at a depot, and so the times when a hello for that move can arrive.
+pub data Visit { from: Duration, last_hello: Duration }
+
+pub fn visits(plan: Scenario, truck: TruckId, depot: DepotId) -> List<Visit> {
+  var found = List<Visit>(), stop = plan.starts[Int(truck)], from = 0s
+  for step in plan.steps.sorted_by(step => step.at) {
+    :move(mover, to) = step.action else continue
+    if mover != truck { continue }
+    if stop == depot {
+      found.push(Visit { from, last_hello: step.at + 1s * longest_delay })
+    }
+
+    (stop, from) = (to, step.at)
+  }
+
+  if stop == depot { found.push(Visit { from, last_hello: 1000h }) }
+  found
+}
+
+// Whether a depot was down just before this time, going by the scenario alone.
+pub fn was_down(plan: Scenario, depot: DepotId, at: Duration) -> Bool {
+  switches = plan.steps.filter(step => step.at < at and is_switch(step.action, depot))
+  switches.sorted_by(step => step.at).last()?.action == :crash(depot)
+}
+
+fn is_switch(action: Action, depot: DepotId) -> Bool {
+  action == :crash(depot) or action == :restart(depot)
+}
+
+// What a depot was handed and when, in order, going by the scenario alone.
+pub fn handed_in(plan: Scenario, depot: DepotId, until: Duration) -> List<(Duration, Instruction)> {
+  var handed = List<(Duration, Instruction)>(), queue = List<Instruction>(), is_up = true
+  for step in plan.steps.filter(step => step.at <= until).sorted_by(step => step.at) {
+    if step.action is :tell(via, told) and via == depot { queue.push(told) }
+    if step.action == :crash(depot) { is_up = false }
+    if step.action == :restart(depot) { is_up = true }
+    if is_up {
+      handed += replace(edit queue, []).map(told => (step.at, copy told))
+    }
+  }
+
+  handed
+}
+
+// When and why the first depot gave up an instruction, if it has.
+pub fn given_up(
+  plan: Scenario,
+  via: DepotId,
+  told: Instruction,
+  until: Duration,
+) -> (Duration, Outcome)? {
+  var causes = List<(Duration, Outcome)>()
+  if told.deadline is some(deadline) { causes.push((deadline + 500ms, :dropped(:too_late))) }
+  for (at, other) in handed_in(plan, via, until) {
+    if corrects(other, told) { causes.push((at, :dropped(:replaced(other.id)))) }
+  }
+
+  causes.sorted_by(cause => cause.0).first_where(cause => cause.0 <= until)
+}
+
+// When an instruction's timed chases have begun, and when the next is due if its depot is up.
+data Timetable { starts: List<Duration> = [], due: Duration? = none }
+
+fn Timetable.begin(edit self, at: Duration) {
+  @due = at + ([5m, 10m, 20m, 40m].get(@starts.size) else 1h)
+  @starts.push(at)
+}
+
+fn Timetable.run_up_to(edit self, end: Duration) {
+  while @due is some(at) and at < end { @begin(at) }
+}
+
+// Works out the chases that no hello begins, from the scenario alone and without its moves.
+pub fn timed_starts(
+  plan: Scenario,
+  via: DepotId,
+  told: Instruction,
+  until: Duration,
+) -> List<Duration> {
+  var timetable = Timetable {}, is_up = true, is_sent = false
+  last = min(until, told.deadline else until)
+  for step in plan.steps.filter(step => step.at <= last).sorted_by(step => step.at) {
+    timetable.run_up_to(step.at)
+    match step.action {
+      :tell(depot, other) if depot == via and corrects(other, told) => return timetable.starts
+      :tell(_, other) if other == told => is_sent = true
+      :crash(depot) if depot == via => is_up = false
+      :restart(depot) if depot == via => is_up = true
+      else => continue
+    }
+
+    if not is_up { timetable.due = none }
+    if is_up and is_sent and timetable.due is none { timetable.begin(step.at) }
+  }
+
+  timetable.run_up_to(last + 1s)
+  timetable.starts
+}
