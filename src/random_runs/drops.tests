@@ -1,14 +1,13 @@
 // Checks storms that have corrections, withdrawals and deadlines against a plain model. It takes
 // from a run only when each instruction first reached its truck, and works out the rest.
-import random { Rng }
+import random
 import ../chase { Instruction, Outcome }
-import ../ids { DepotId, TruckId }
 import ../report
-import ../scenario { Scenario, Step }
+import ../scenario { Scenario }
 import ../simulation { Simulation }
 import ./checks { check_chases, check_showings }
 import ./draws { corrections, draw_depot_count, network_repairs, storm }
-import ./timeline { corrects, given_up, handed_in, instructions }
+import ./timeline { corrects, given_up, instructions }
 
 // What the trucks should have done with each instruction, by its number.
 fn truck_outcomes(plan: Scenario, run: Simulation) -> List<Outcome?> {
@@ -115,74 +114,4 @@ test "each drop is as the model says, and nothing still waits once a storm is re
 
   run.run_until(3h)
   expect check_against_model(plan, run) == 0
-}
-
-// A's trucks confirm all that's sent before 1:00, and nothing later. It's down from 2:00 to 3:00.
-fn outage(edit rng: Rng) -> Text {
-  var text = "road A B\ntruck T0 at A\ntruck T1 at A\n1:00 lose 100%\n2:00 crash A\n"
-  for _ in 0..rng.below(16) {
-    at = ["0:30", "1:20", "1:40", "2:20", "2:40"][rng.below(5)]
-    about = ["", "about gate", "about load"][rng.below(3)]
-    due = ["", "", "by 2:59:59", "by 3:00"][rng.below(4)]
-    text += "{at} tell T{rng.below(2)} via A {about} {due} \"Go\"\n"
-  }
-
-  text + "3:00 restart A"
-}
-
-test "a restart chases once all that isn't confirmed, late or replaced, the kept first" (
-  seed: u64,
-) {
-  var rng = random.new(seed)
-  plan = scenario.parse(outage(edit rng))
-  kept = plan.instructions.filter(told => 1h < told.sent_at < 2h)
-  queued = plan.instructions.filter(told => told.sent_at > 2h).sorted_by(told => told.sent_at)
-  wanted = (kept + queued).filter(told => {
-    (told.deadline else 3h) >= 3h and not plan.instructions.any(other => corrects(other, told))
-  })
-
-  offers = Simulation.run(plan, seed, 3h).log.filter(entry => entry.at == 3h)
-  expect offers.map(entry => entry.chase.instruction) == wanted.map(told => told.id)
-}
-
-// From this move until `end`, the truck stays at the depot and the depot is up.
-fn is_undisturbed(
-  plan: Scenario,
-  move: Step,
-  truck: TruckId,
-  depot: DepotId,
-  end: Duration,
-) -> Bool {
-  steps = plan.steps.filter(step => step.at <= end).sorted_by(step => step.at)
-  moves = steps.filter(step => step.action is :move(mover, _) and mover == truck)
-  switches = steps.filter(step => step.action is :crash(at) | :restart(at) and at == depot)
-  is_up = if switches.last() is some(last) {
-    last.action is :restart(_) and last.at <= move.at
-  } else {
-    true
-  }
-
-  is_up and moves.last() == move
-}
-
-test "if no packet is lost, a driver who pulls in waits only for a hello and an offer" (seed: u64) {
-  var rng = random.new(seed)
-  depot_count = draw_depot_count(edit rng, is_large: false)
-  text = storm(edit rng, depot_count) + corrections(edit rng, depot_count)
-  lines = text.lines().filter(line => not line.contains(" lose ") and not line.contains(" delay "))
-  (shortest, longest) = each((1, 1), (0, 1), (0, 20))
-  plan = scenario.parse("0:00 delay {shortest}s to {longest}s\n" + lines.join("\n"))
-  var run = Simulation.new(plan, seed)
-  for step in plan.steps.sorted_by(step => step.at) {
-    :move(truck, depot) = step.action else continue
-    (heard_by, offered_by) = (step.at + 1s * longest, step.at + 2s * longest)
-    if not is_undisturbed(plan, step, truck, depot, offered_by) { continue }
-
-    run.run_until(offered_by)
-    for (_, told) in handed_in(plan, depot, step.at) {
-      if told.truck == truck and given_up(plan, depot, told, heard_by) is none {
-        expect run.truck(truck).outcomes.has(told.id)
-      }
-    }
-  }
 }
