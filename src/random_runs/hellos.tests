@@ -4,7 +4,7 @@ import ../ids { DepotId, TruckId }
 import ../scenario { Scenario, Step }
 import ../simulation { Simulation }
 import ./draws { corrections, draw_depot_count, storm }
-import ./timeline { given_up, handed_in }
+import ./timeline { given_up, handed_in, statuses }
 
 // From this move until `end`, the truck stays at the depot and the depot is up.
 fn is_undisturbed(
@@ -14,16 +14,11 @@ fn is_undisturbed(
   depot: DepotId,
   end: Duration,
 ) -> Bool {
-  steps = plan.steps.filter(step => step.at <= end).sorted_by(step => step.at)
-  moves = steps.filter(step => step.action is :move(mover, _) and mover == truck)
-  switches = steps.filter(step => step.action is :crash(at) | :restart(at) and at == depot)
-  is_up = if switches.last() is some(last) {
-    last.action is :restart(_) and last.at <= move.at
-  } else {
-    true
-  }
-
-  is_up and moves.last() == move
+  history = statuses(plan, depot, end)
+  last_move = history.last_where(status => status.step.action is :move(mover, _) and mover == truck)
+  last_move?.step == move
+    and history.last_where(status => status.step.at == move.at)?.is_up == true
+    and history.all(status => status.step.at <= move.at or status.is_up)
 }
 
 test "if no packet is lost, a driver who pulls in waits only for a hello and an offer" (seed: u64) {

@@ -1,13 +1,13 @@
 // Checks the rules in NOTES.md on storms whose instructions have no subject or deadline.
 import random
-import ../ids { TruckId }
+import ../ids { DepotId, TruckId }
 import ../pointers { Pointer }
 import ../report
-import ../scenario { Action, Scenario, Step }
+import ../scenario { Scenario, Step }
 import ../simulation { Entry, Simulation }
 import ./checks { check_chases, check_showings }
 import ./draws { draw_depot_count, network_repairs, storm, storm_seconds }
-import ./timeline { instructions, journey, was_down }
+import ./timeline { instructions, journey, statuses }
 
 fn check_pointers(plan: Scenario, before: [Map<TruckId, Pointer>], run: Simulation) {
   journeys = run.trucks.map(truck => journey(plan, truck.id, run.now))
@@ -30,15 +30,13 @@ fn check_nothing_vanished(plan: Scenario, run: Simulation) {
   }
 }
 
-fn has_step(plan: Scenario, at: Duration, action: Action) -> Bool {
-  plan.steps.has(Step { at, action })
-}
-
 fn check_silence_while_down(plan: Scenario, run: Simulation) {
+  by_depot = List.filled_by(run.sites.size, n => statuses(plan, DepotId(n), run.now))
   for Entry { at, depot, event, .. } in run.log {
     // These are the truck's doing, and an offer may still be in the air when its depot crashes.
     if event is :shown(_) | :copy_ignored { continue }
-    expect not was_down(plan, depot, at) or has_step(plan, at, :restart(depot))
+    was_up = by_depot[Int(depot)].last_where(status => status.step.at < at)?.is_up else true
+    expect was_up or plan.steps.has(Step { at, action: :restart(depot) })
   }
 }
 

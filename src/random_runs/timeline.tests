@@ -2,7 +2,7 @@
 // They're a plain model, so they use none of the code that runs it.
 import ../chase { Instruction, Outcome }
 import ../ids { DepotId, TruckId }
-import ../scenario { Action, Scenario }
+import ../scenario { Scenario, Step }
 import ./draws { longest_delay }
 
 pub fn instructions(plan: Scenario, until: Duration) -> List<(DepotId, Instruction)> {
@@ -49,23 +49,26 @@ pub fn visits(plan: Scenario, truck: TruckId, depot: DepotId) -> List<Visit> {
   found
 }
 
-// Whether a depot was down just before this time, going by the scenario alone.
-pub fn was_down(plan: Scenario, depot: DepotId, at: Duration) -> Bool {
-  switches = plan.steps.filter(step => step.at < at and is_switch(step.action, depot))
-  switches.sorted_by(step => step.at).last()?.action == :crash(depot)
-}
+// Whether a depot is up just after a step.
+pub data Status { step: Step, is_up: Bool }
 
-fn is_switch(action: Action, depot: DepotId) -> Bool {
-  action == :crash(depot) or action == :restart(depot)
-}
-
-// What a depot was handed and when, in order, going by the scenario alone.
-pub fn handed_in(plan: Scenario, depot: DepotId, until: Duration) -> List<(Duration, Instruction)> {
-  var handed = List<(Duration, Instruction)>(), queue = List<Instruction>(), is_up = true
+// A depot's status after each step up to a time, in the order that they happen.
+pub fn statuses(plan: Scenario, depot: DepotId, until: Duration) -> List<Status> {
+  var found = List<Status>(), is_up = true
   for step in plan.steps.filter(step => step.at <= until).sorted_by(step => step.at) {
-    if step.action is :tell(via, told) and via == depot { queue.push(told) }
     if step.action == :crash(depot) { is_up = false }
     if step.action == :restart(depot) { is_up = true }
+    found.push(Status { step, is_up })
+  }
+
+  found
+}
+
+// What a depot was handed and when, in order.
+pub fn handed_in(plan: Scenario, depot: DepotId, until: Duration) -> List<(Duration, Instruction)> {
+  var handed = List<(Duration, Instruction)>(), queue = List<Instruction>()
+  for Status { step, is_up } in statuses(plan, depot, until) {
+    if step.action is :tell(via, told) and via == depot { queue.push(told) }
     if is_up {
       handed += replace(edit queue, []).map(told => (step.at, copy told))
     }
@@ -109,16 +112,14 @@ pub fn timed_starts(
   told: Instruction,
   until: Duration,
 ) -> List<Duration> {
-  var timetable = Timetable {}, is_up = true, is_sent = false
+  var timetable = Timetable {}, is_sent = false
   last = min(until, told.deadline else until)
-  for step in plan.steps.filter(step => step.at <= last).sorted_by(step => step.at) {
+  for Status { step, is_up } in statuses(plan, via, last) {
     timetable.run_up_to(step.at)
     match step.action {
       :tell(depot, other) if depot == via and corrects(other, told) => return timetable.starts
       :tell(_, other) if other == told => is_sent = true
-      :crash(depot) if depot == via => is_up = false
-      :restart(depot) if depot == via => is_up = true
-      else => continue
+      else => {}
     }
 
     if not is_up { timetable.due = none }
