@@ -4,7 +4,8 @@ import ../ids { DepotId }
 import ../pointers { Pointer }
 import ../scenario { Scenario }
 import ../simulation { Entry, Simulation }
-import ./timeline { journey, timed_starts, visits }
+import ./draws { longest_delay }
+import ./timeline { Visit, journey, timed_starts, visits }
 
 pub fn check_showings(plan: Scenario, run: Simulation, via: DepotId, instruction: Instruction) {
   var showings = 0
@@ -30,7 +31,7 @@ pub fn check_chases(plan: Scenario, run: Simulation, via: DepotId, instruction: 
   history = run.log.filter(entry => entry.chase.instruction == instruction.id)
   heard_at = history.first_where(entry => entry.event is :confirmed(_))?.at else run.now
   var timed = timed_starts(plan, via, instruction, heard_at)
-  var unused = visits(plan, instruction.truck, via)
+  var unused = visits(plan, instruction.truck).filter(visit => visit.depot == via)
   for n, chase in history.group_by(entry => entry.chase.attempt).values() {
     check_hops(plan, via, instruction, chase)
     first = chase[0]
@@ -40,13 +41,18 @@ pub fn check_chases(plan: Scenario, run: Simulation, via: DepotId, instruction: 
       continue
     }
 
-    unused.retain(visit => first.at <= visit.last_hello)
+    unused.retain(visit => not is_too_late_for_hello(visit, first.at))
     expect n > 0 and first.event is :offered
     expect unused.first() is some(visit) and visit.from <= first.at
     _ = unused.remove(0)
   }
 
   expect timed == []
+}
+
+// A truck may say hello until it leaves, and the last one may then be on its way for a while.
+fn is_too_late_for_hello(visit: Visit, at: Duration) -> Bool {
+  visit.left_at is some(left_at) and at > left_at + 1s * longest_delay
 }
 
 // Covers every chase, however it ended. One can fork when an answer is lost, so each hop has to go

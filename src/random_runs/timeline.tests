@@ -3,7 +3,6 @@
 import ../chase { Instruction, Outcome }
 import ../ids { DepotId, TruckId }
 import ../scenario { Scenario, Step }
-import ./draws { longest_delay }
 
 pub fn instructions(plan: Scenario, until: Duration) -> List<(DepotId, Instruction)> {
   plan.steps.filter_map(step => {
@@ -20,33 +19,25 @@ pub fn corrects(a: Instruction, b: Instruction) -> Bool {
   a.truck == b.truck and a.subject is not none and a.subject == b.subject and is_later
 }
 
-// Where the truck was after each of its moves up to a time, going by the scenario alone.
-pub fn journey(plan: Scenario, truck: TruckId, until: Duration) -> List<DepotId> {
-  var stops: List<DepotId> = [plan.starts[Int(truck)]]
+// A truck's stay at a depot. It never leaves its last.
+pub data Visit { depot: DepotId, from: Duration, left_at: Duration? = none }
+
+// One visit for each of the truck's moves, from move 0.
+pub fn visits(plan: Scenario, truck: TruckId) -> List<Visit> {
+  var found: List<Visit> = [Visit { depot: plan.starts[Int(truck)], from: 0s }]
   for step in plan.steps.sorted_by(step => step.at) {
-    if step.at <= until and step.action is :move(mover, to) and mover == truck { stops.push(to) }
+    if step.action is :move(mover, to) and mover == truck {
+      found[found.size - 1].left_at = step.at
+      found.push(Visit { depot: to, from: step.at })
+    }
   }
 
-  stops
+  found
 }
 
-// A truck's stay at a depot, and so the times when a hello for that move can arrive.
-pub data Visit { from: Duration, last_hello: Duration }
-
-pub fn visits(plan: Scenario, truck: TruckId, depot: DepotId) -> List<Visit> {
-  var found = List<Visit>(), stop = plan.starts[Int(truck)], from = 0s
-  for step in plan.steps.sorted_by(step => step.at) {
-    :move(mover, to) = step.action else continue
-    if mover != truck { continue }
-    if stop == depot {
-      found.push(Visit { from, last_hello: step.at + 1s * longest_delay })
-    }
-
-    (stop, from) = (to, step.at)
-  }
-
-  if stop == depot { found.push(Visit { from, last_hello: 1000h }) }
-  found
+// Where the truck was after each of its moves up to a time.
+pub fn journey(plan: Scenario, truck: TruckId, until: Duration) -> List<DepotId> {
+  visits(plan, truck).filter(visit => visit.from <= until).map(visit => visit.depot)
 }
 
 // Whether a depot is up just after a step.
@@ -77,6 +68,10 @@ pub fn handed_in(plan: Scenario, depot: DepotId, until: Duration) -> List<(Durat
   handed
 }
 
+// All that happens in a run is on a whole second. So half a second after a deadline is later than
+// anything in the deadline's own second, which is in time, and earlier than anything in the next.
+const half_second = 500ms
+
 // When and why the first depot gave up an instruction, if it has.
 pub fn given_up(
   plan: Scenario,
@@ -85,7 +80,7 @@ pub fn given_up(
   until: Duration,
 ) -> (Duration, Outcome)? {
   var causes = List<(Duration, Outcome)>()
-  if told.deadline is some(deadline) { causes.push((deadline + 500ms, :dropped(:too_late))) }
+  if told.deadline is some(deadline) { causes.push((deadline + half_second, :dropped(:too_late))) }
   for (at, other) in handed_in(plan, via, until) {
     if corrects(other, told) { causes.push((at, :dropped(:replaced(other.id)))) }
   }
