@@ -70,9 +70,6 @@ pub fn Trail.new(origin: DepotId) -> Trail {
   Trail { origin, hops: [] }
 }
 
-// The depot that the trail leads to.
-pub fn Trail.end(self) -> DepotId { @hops.last()?.depot else @origin }
-
 // Returns the trail with one more hop, or none if the pointer would lead back in time.
 pub fn Trail.following(self, pointer: Pointer) -> Trail? {
   claim (result is not none) == every hop in @hops { hop.moves < pointer.moves }

@@ -1,8 +1,8 @@
 import ./samples { pointer, trail }
 
 test "a trail ends where its last pointer led" {
-  expect trail(3, []).end() == DepotId(3)
-  expect trail(3, [pointer(1, 0), pointer(2, 4)]).end() == DepotId(2)
+  expect trail(3, []).origin == DepotId(3) and trail(3, []).hops == []
+  expect trail(3, [pointer(1, 0), pointer(2, 4)]).hops.last() == pointer(2, 4)
 }
 
 test "a pointer that's left from an earlier visit isn't followed" {

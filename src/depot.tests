@@ -18,6 +18,13 @@ fn depot_knowing(known: Pointer) -> Depot {
   depot
 }
 
+fn attempt(number: Int) -> ChaseId { ChaseId { instruction: InstructionId(0), attempt: number } }
+
+// Says that the first chase of instruction 0 caught its truck.
+fn shortcut(caught_at: Pointer, outcome: Outcome = :shown) -> Crosslink {
+  :shortcut(Delivery { chase: attempt(1), truck: van, caught_at, outcome })
+}
+
 // Hands the depot a chase that was led to it by this move.
 fn Depot.be_chased(edit self, moves: Int) -> List<Effect> {
   @hear_depot(sender, :chase(senders_ticket, chase_along(0, [pointer(1, moves)])))
@@ -74,17 +81,14 @@ test "a chase follows a truck that left while it was being offered" {
 test "a delivery sends a shortcut to each depot on the trail" {
   var depot = depot_knowing(pointer(1, 3))
   chase = chase_along(0, [pointer(3, 1), pointer(2, 2), pointer(1, 3)])
-  shortcut: Crosslink =
-    :shortcut(Delivery { chase: chase.id(), truck: van, caught_at: pointer(1, 3), outcome: :shown })
   expect packets(depot.hear_truck(van, :receipt(first_ticket, chase, pointer(1, 3), :shown), 0s))
-    == [2, 3, 0].map(to => Packet.across(here, DepotId(to), shortcut))
+    == [2, 3, 0].map(to => Packet.across(here, DepotId(to), shortcut(pointer(1, 3))))
 }
 
 test "a shortcut is taken only if it's news" {
   var depot = depot_knowing(pointer(2, 4))
   caught_at = pointer(3, each(3, 4, 5))
-  delivery = Delivery { chase: chase_along(0, []).id(), truck: van, caught_at, outcome: :shown }
-  _ = depot.hear_depot(DepotId(3), :shortcut(delivery))
+  _ = depot.hear_depot(DepotId(3), shortcut(caught_at))
   expect depot.pointers.get(van) == if caught_at.moves == 5 { caught_at } else { pointer(2, 4) }
 }
 
@@ -116,8 +120,6 @@ test "a query is answered only with news" {
     == [:across(here, sender, :lead(senders_ticket, van, pointer(2, 2)))]
 }
 
-fn attempt(number: Int) -> ChaseId { ChaseId { instruction: InstructionId(0), attempt: number } }
-
 fn round(number: Int) -> Round { Round { instruction: InstructionId(0), number } }
 
 test "a depot that has never heard of the truck begins with a search" {
@@ -131,8 +133,7 @@ test "an instruction is chased again until any of its chases is confirmed" {
   expect depot.confirmation_due(round(1), 0s)
     .has(:set_timer(10m, :confirmation_due(here, round(2))))
 
-  delivery = Delivery { chase: attempt(1), truck: van, caught_at: pointer(2, 2), outcome: :shown }
-  expect events(depot.hear_depot(DepotId(2), :shortcut(delivery))) == [:confirmed(:shown)]
+  expect events(depot.hear_depot(DepotId(2), shortcut(pointer(2, 2)))) == [:confirmed(:shown)]
   expect depot.confirmation_due(round(2), 0s) == []
 }
 
@@ -183,15 +184,13 @@ test "a replaced instruction's chase runs its course, and its news is heard" {
   expect events(depot.answer_due(first_ticket)) == [:tried_again]
   expect depot.confirmation_due(round(1), 1h + 5m) == []
 
-  delivery = Delivery { chase: attempt(1), truck: van, caught_at: pointer(2, 2), outcome: :shown }
-  expect events(depot.hear_depot(DepotId(2), :shortcut(delivery))) == [:confirmed(:shown)]
+  expect events(depot.hear_depot(DepotId(2), shortcut(pointer(2, 2)))) == [:confirmed(:shown)]
 }
 
 test "a correction still counts after its delivery and a crash, whichever was handed in first" {
   var depot = depot_knowing(pointer(2, 2))
   for id in each([0, 1], [1, 0]) { _ = depot.submit(about_gate(id, 2h - 1h * id), 2h) }
-  delivery = Delivery { chase: attempt(1), truck: van, caught_at: pointer(2, 2), outcome: :shown }
-  _ = depot.hear_depot(DepotId(2), :shortcut(delivery))
+  _ = depot.hear_depot(DepotId(2), shortcut(pointer(2, 2)))
   _ = depot.crash()
   expect depot.restart([], 3h) == []
 }
@@ -259,12 +258,11 @@ test "other news that the truck is here begins no chase, but the hello after it 
   var depot = depot_knowing(pointer(2, 2))
   _ = depot.submit(instruction(1), 0s)
   (news, chase) = (pointer(1, 3), chase_along(0, []))
-  delivery = Delivery { chase: chase.id(), truck: van, caught_at: news, outcome: :shown }
   effects = match each(0..5) {
     0 => depot.hear_truck(van, :goodbye(news), 1m)
     1 => depot.hear_truck(van, :receipt(senders_ticket, chase, news, :shown), 1m)
     2 => depot.hear_depot(sender, :lead(first_ticket, van, news))
-    3 => depot.hear_depot(sender, :shortcut(delivery))
+    3 => depot.hear_depot(sender, shortcut(news))
     else => depot.be_chased(3)
   }
 
@@ -279,8 +277,7 @@ test "a hello begins no chase for what's confirmed, replaced or late, even after
   for id in 1..=2 { _ = depot.submit(about_gate(id, 0s), 0s) }
   _ = depot.submit(Instruction { ..instruction(3), deadline: 1h }, 0s)
   outcome: Outcome = each(:shown, :dropped(:too_late))
-  delivery = Delivery { chase: attempt(1), truck: van, caught_at: pointer(2, 2), outcome }
-  _ = depot.hear_depot(DepotId(2), :shortcut(delivery))
+  _ = depot.hear_depot(DepotId(2), shortcut(pointer(2, 2), outcome))
   if each(false, true) { _ = depot.crash() + depot.restart([], 1m) }
 
   expect offered(depot.pull_in(3, 1h)) == [2, 3]

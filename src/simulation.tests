@@ -12,8 +12,12 @@ fn run(steps: [Str]) -> Simulation {
 
 const tell_at_five = `5:00 tell T via A "Stop"`
 
-fn Simulation.shown_trails(self) -> List<List<Pointer>> {
-  @log.filter_map(entry => if entry.event is :shown(trail) { copy trail.hops } else { none })
+pub fn shown_trails(simulation: Simulation) -> List<List<Pointer>> {
+  simulation.log.filter_map(entry => if entry.event is :shown(trail) {
+    copy trail.hops
+  } else {
+    none
+  })
 }
 
 fn Simulation.search_radii(self) -> List<Int> {
@@ -28,7 +32,7 @@ test "the first instruction follows the whole trail, and the second takes the sh
     tell_at_five,
     `6:00 tell T via A "Go"`,
   ])
-  expect simulation.shown_trails()
+  expect shown_trails(simulation)
     == [[pointer(1, 1), pointer(2, 2), pointer(3, 3)], [pointer(3, 3)]]
   expect simulation.site(DepotId(1)).depot.pointers.get(van) == pointer(3, 3)
   expect simulation.search_radii() == []
@@ -42,20 +46,20 @@ test "a chase skips the loop that a truck drove" {
     "4:00 move T to E",
     tell_at_five,
   ])
-  expect simulation.shown_trails() == [[pointer(1, 1), pointer(4, 4)]]
+  expect shown_trails(simulation) == [[pointer(1, 1), pointer(4, 4)]]
 }
 
 test "a search widens only until it bridges the crashed depot" {
   (next, number, radii) = each(("C", 2, "[1, 2]"), ("E", 4, "[1, 2, 4]"))
   simulation = run(["1:00 move T to B", "2:00 move T to {next}", "3:00 crash B", tell_at_five])
   expect "{simulation.search_radii()}" == radii
-  expect simulation.shown_trails() == [[pointer(number, 2)]]
+  expect shown_trails(simulation) == [[pointer(number, 2)]]
 }
 
 test "a depot that was down when the truck left searches for it" {
   simulation = run(["1:00 crash A", "2:00 move T to B", "3:00 restart A", tell_at_five])
   expect simulation.search_radii() == [1]
-  expect simulation.shown_trails() == [[pointer(1, 1)]]
+  expect shown_trails(simulation) == [[pointer(1, 1)]]
 }
 
 test "a move that both depots missed is found once the new one is up" {
@@ -67,14 +71,14 @@ test "a move that both depots missed is found once the new one is up" {
     tell_at_five,
     "9:00 restart E",
   ])
-  expect simulation.shown_trails() == [[pointer(4, 1)]]
+  expect shown_trails(simulation) == [[pointer(4, 1)]]
 }
 
 test "a chase that's lost in a crash is sent again" {
   simulation =
     run(["1:00 move T to B", "2:00 move T to C", "4:00 cut B C", tell_at_five, "5:00:05 crash B"])
   expect simulation.log.any(entry => entry.event is :lost_in_crash)
-  expect simulation.shown_trails() == [[pointer(2, 2)]]
+  expect shown_trails(simulation) == [[pointer(2, 2)]]
 }
 
 test "an instruction for a depot that's down goes in when it restarts" {
@@ -90,13 +94,13 @@ test "when every packet is repeated, the copies don't multiply along the trail" 
     "3:00 move T to D",
     tell_at_five,
   ])
-  expect simulation.shown_trails().size == 1
+  expect shown_trails(simulation).size == 1
   expect simulation.log.count(entry => entry.event is :copy_ignored) == 1
 }
 
 test "a delivery is confirmed even if every answer comes after its depot has given up" {
   simulation = run(["0:00 delay 600s to 600s", "1:00 move T to B", tell_at_five])
-  expect simulation.shown_trails().size == 1
+  expect shown_trails(simulation).size == 1
   expect simulation.site(DepotId(0)).depot.outbox.is_empty()
 }
 
@@ -153,7 +157,7 @@ test "one delivery shortens the whole of a long trail" {
   var simulation = Simulation.new(scenario.parse(text), 1)
   simulation.run_until(402h)
 
-  expect simulation.shown_trails() == [List.filled_by(last, n => pointer(n + 1, n + 1))]
+  expect shown_trails(simulation) == [List.filled_by(last, n => pointer(n + 1, n + 1))]
   expect simulation.sites.all(site => site.depot.pointers.get(van) == pointer(last, last))
 
   // On the longest trail a second chase has begun by then, so see which one brought the news.
@@ -162,7 +166,7 @@ test "one delivery shortens the whole of a long trail" {
 
 test "a truck doesn't hear an offer from a depot that it has left" {
   simulation = run(["4:00 delay 5s to 5s", tell_at_five, "5:00:01 move T to B"])
-  expect simulation.shown_trails() == [[pointer(1, 1)]]
+  expect shown_trails(simulation) == [[pointer(1, 1)]]
 }
 
 test "steps at the same time happen in the file's order, and before a packet that's due then" {

@@ -3,7 +3,7 @@ import random
 import ../pointers { Pointer }
 import ../samples { pointer, van }
 import ../scenario
-import ../simulation { Simulation }
+import ../simulation { Simulation, shown_trails }
 
 // One truck, and depots that stand in order along one road.
 data Model { truck: Pointer, pointers: List<Pointer?> }
@@ -65,12 +65,7 @@ test "without faults, trails and pointers are just as the model says" (seed: u64
 
   var run = Simulation.new(scenario.parse(text), seed)
   run.run_until(150h)
-  expect trails == run.log.filter_map(entry => if entry.event is :shown(trail) {
-    copy trail.hops
-  } else {
-    none
-  })
-
+  expect shown_trails(run) == trails
   expect run.sites.map(site => site.depot.pointers.get(van)) == model.pointers
   expect run.log.all(entry => entry.chase.attempt == 1)
 }

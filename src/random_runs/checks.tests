@@ -14,7 +14,7 @@ pub fn check_showings(plan: Scenario, run: Simulation, via: DepotId, instruction
     :shown(trail) = entry.event else continue
     showings += 1
     stops = journey(plan, instruction.truck, entry.at)
-    expect trail.origin == via and stops.last() == trail.end()
+    expect trail.origin == via and stops.last() == (trail.hops.last()?.depot else via)
     for at, hop in trail.hops {
       expect stops.get(hop.moves) == hop.depot
       expect at == 0 or trail.hops[at - 1].moves < hop.moves
