@@ -33,23 +33,6 @@ fn complain(exit_code: u8, message: Str) -> u8 {
   io.report(exit_code, "follow: {system.unquoted_line(message)}")
 }
 
-// A scenario's text mustn't control the terminal. Tabs and the three plain direction marks can't do
-// that, and ordinary text has them.
-fn is_unsafe(char: Char) -> Bool {
-  char.is_unsafe_to_print() and char is not '\t' | '\u{200e}' | '\u{200f}' | '\u{61c}'
-}
-
-fn printable(line: Str) -> Text {
-  if not line.chars.any(is_unsafe) { return line }
-
-  var printed = ""
-  for char in line.chars {
-    printed.push_char(if is_unsafe(char) { '\u{fffd}' } else { char })
-  }
-
-  printed
-}
-
 fn main() -> u8 {
   options = cli.read<Options>("follow") catch e { return cli.report(e) }
   var until: Duration? = none
@@ -65,7 +48,7 @@ fn main() -> u8 {
   }
 
   run = Simulation.run(plan, options.seed, until else default_end(plan))
-  io.with_stdout(add => report.write(plan, run, line => add("{printable(line)}\n"))) catch e {
+  io.with_stdout(add => report.write(plan, run, line => add("{line}\n"))) catch e {
     return complain(3, "the report is incomplete: {e}")
   }
 

@@ -15,6 +15,29 @@ data Tally { shown: List<Sent> = [], dropped: List<(Sent, Reason)> = [], waiting
 pub fn write<E>(scenario: Scenario, simulation: Simulation, print: fn(Str) fails E) {
   proved require simulation.is_run_of(scenario)
 
+  write_lines(scenario, simulation, line => print(printable(line)))
+}
+
+fn printable(line: Str) -> Text {
+  if not line.chars.any(is_unsafe) { return line }
+
+  var printed = ""
+  for char in line.chars {
+    printed.push_char(if is_unsafe(char) { '\u{fffd}' } else { char })
+  }
+
+  printed
+}
+
+// A scenario's text mustn't control the terminal. Tabs and the three plain direction marks can't do
+// that, and ordinary text has them.
+fn is_unsafe(char: Char) -> Bool {
+  char.is_unsafe_to_print() and char is not '\t' | '\u{200e}' | '\u{200f}' | '\u{61c}'
+}
+
+fn write_lines<E>(scenario: Scenario, simulation: Simulation, print: fn(Str) fails E) {
+  proved require simulation.is_run_of(scenario)
+
   histories = simulation.log.group_by(entry => entry.chase.instruction)
   all_sent = sent_by(scenario, simulation.now)
   for sent in all_sent {
