@@ -9,8 +9,14 @@ import ./times
 
 const max_listed_depots = 8
 
-data Sent { at: Duration, via: DepotId, instruction: Instruction }
-data Tally { shown: List<Sent> = [], dropped: List<(Sent, Reason)> = [], waiting: List<Sent> = [] }
+data Sent { via: DepotId, instruction: Instruction }
+
+data Tally {
+  all_sent: List<Sent>,
+  shown: List<Sent> = [],
+  dropped: List<(Sent, Reason)> = [],
+  waiting: List<Sent> = [],
+}
 
 pub fn write<E>(scenario: Scenario, simulation: Simulation, print: fn(Str) fails E) {
   proved require simulation.is_run_of(scenario)
@@ -39,17 +45,15 @@ fn write_lines<E>(scenario: Scenario, simulation: Simulation, print: fn(Str) fai
   proved require simulation.is_run_of(scenario)
 
   histories = simulation.log.group_by(entry => entry.chase.instruction)
-  all_sent = sent_by(scenario, simulation.now)
-  for sent in all_sent {
-    print(
-      "{title(scenario, sent.instruction)}, sent via {scenario.depot_name(sent.via)} at {times.format(sent.at)}"
-    )
-    history = histories.get(sent.instruction.id) else []
-    for line in chase_lines(scenario, sent.instruction, history) { print(line) }
+  Tally { all_sent, shown, dropped, waiting } = tally(scenario, simulation)
+  for Sent { via, instruction } in all_sent {
+    sent_at = times.format(instruction.sent_at)
+    print("{title(scenario, instruction)}, sent via {scenario.depot_name(via)} at {sent_at}")
+    history = histories.get(instruction.id) else []
+    for line in chase_lines(scenario, instruction, history) { print(line) }
     print("")
   }
 
-  Tally { shown, dropped, waiting } = tally(scenario, simulation)
   if not dropped.is_empty() {
     print("Dropped:")
     for (sent, reason) in dropped {
@@ -79,12 +83,14 @@ fn write_lines<E>(scenario: Scenario, simulation: Simulation, print: fn(Str) fai
 }
 
 spec fn is_sent_by(scenario: Scenario, end: Duration, sent: Sent) -> Bool {
-  sent.at <= end
-    and scenario.steps.has(Step { at: sent.at, action: :tell(sent.via, sent.instruction) })
+  at = sent.instruction.sent_at
+  at <= end and scenario.steps.has(Step { at, action: :tell(sent.via, sent.instruction) })
 }
 
 fn tally(scenario: Scenario, simulation: Simulation) -> Tally {
   proved require simulation.is_run_of(scenario)
+
+  claim result.all_sent == sent_by(scenario, simulation.now)
 
   // Just the instructions that have been sent and are on their truck's screen count as shown.
   claim every sent: Sent {
@@ -111,16 +117,15 @@ fn tally(scenario: Scenario, simulation: Simulation) -> Tally {
   }
 
   // None is counted twice.
-  claim result.shown.size + result.dropped.size + result.waiting.size
-    == sent_by(scenario, simulation.now).size
+  claim result.shown.size + result.dropped.size + result.waiting.size == result.all_sent.size
 
   // Each that's waiting is still kept where it was handed in.
   claim every sent in result.waiting {
     simulation.sites.get(Int(sent.via)) is some(site) and site.keeps(sent.instruction)
   }
 
-  var lists = Tally {}
-  for sent in sent_by(scenario, simulation.now) {
+  var lists = Tally { all_sent: sent_by(scenario, simulation.now) }
+  for sent in lists.all_sent {
     match fate(simulation, sent) {
       some(:shown) => lists.shown.push(sent)
       some(:dropped(reason)) => lists.dropped.push((sent, reason))
@@ -150,7 +155,7 @@ fn sent_by(scenario: Scenario, end: Duration) -> List<Sent> {
 
   scenario.steps.filter_map(step => {
     :tell(via, instruction) = step.action else return none
-    if step.at <= end { Sent { at: step.at, via, instruction } } else { none }
+    if step.at <= end { Sent { via, instruction } } else { none }
   })
 }
 

@@ -27,6 +27,10 @@ pub type Scenario {
   claim every step in @steps {
     if step.action is :tell(_, told) { @instructions.get(Int(told.id)) == told }
   }
+  // An instruction has its own line's time.
+  claim every step in @steps {
+    if step.action is :tell(_, told) { told.sent_at == step.at }
+  }
 
 // Numbers names from 0, in the order that they first appear.
 pub type Names { pub readonly list: List<Text> = [], numbers: Map<Text, Int> = Map() }
