@@ -5,7 +5,7 @@ import ./chase { Chase, ChaseId, Instruction, Outcome, Reason, Trail }
 import ./ids { DepotId, InstructionId, TruckId }
 import ./ledger { Ledger, Received }
 import ./pointers { Pointer, Pointers, only_advances }
-import ./protocol { Crosslink, Delivery, Effect, Event, Packet, Round, Ticket, Timer, Uplink }
+import ./protocol { Crosslink, Delivery, Effect, Event, Packet, TimedChase, Ticket, Timer, Uplink }
 import ./roads { Roads }
 import ./truth { Truth }
 
@@ -13,7 +13,7 @@ const patience = 10s  // How long a depot waits for an answer.
 const max_tries = 3   // How often it sends a chase along one pointer.
 
 // How long an instruction's first depot waits to hear of a delivery, before it chases again.
-table retry_delay(round: Int) -> Duration {
+table retry_delay(timed_chases: Int) -> Duration {
   1    => 5m
   2    => 10m
   3    => 20m
@@ -21,12 +21,12 @@ table retry_delay(round: Int) -> Duration {
   else => 1h
 }
 
-// A hello's chase is extra. Every other is timed: it begins a round, and the wait for the next.
+// A hello's chase is extra. Every other is timed: it begins the wait for the next timed one.
 type ChaseKind = timed | extra
 
-// An instruction that a manager gave to this depot, and how many chases and rounds it has had.
+// An instruction that a manager gave to this depot, with its counts of all chases and timed ones.
 // It stays in the outbox when it's no longer chased, as a chase that's under way may bring news.
-pub data Unconfirmed { instruction: Instruction, attempts: Int = 0, rounds: Int = 0 }
+pub data Unconfirmed { instruction: Instruction, attempts: Int = 0, timed_chases: Int = 0 }
 
 // A chase that nobody has taken off this depot's hands yet. `tried` is the depot's pointer as it
 // was when the stage began.
@@ -38,17 +38,17 @@ pub type Depot {
   roads: Frozen<Roads>,
   pub readonly pointers: Pointers = Pointers.new(),
   pub readonly outbox: Map<InstructionId, Unconfirmed> = Map(),
-  // What each truck's next hello has to look at. It takes out what's confirmed, late or replaced.
-  to_hand_over: Map<TruckId, List<InstructionId>> = Map(),
-  latest_hello: ProofOnly<Duration> = proof_only(0s),  // When a list was last looked at.
-  greeted: Pointers = Pointers.new(),  // The newest hello from each truck.
+  // What each truck's next hello has to look at. It prunes what's confirmed, late or replaced.
+  outbox_by_truck: Map<TruckId, List<InstructionId>> = Map(),
+  pruned_at: ProofOnly<Duration> = proof_only(0s),  // When a list was last pruned.
+  latest_hellos: Pointers = Pointers.new(),  // By move count, and not by when they came.
   hellos_heard: ProofOnly<List<(TruckId, Int)>> = proof_only([]),  // All, by their move counts.
-  pub readonly handed: Ledger = Ledger.new(),
+  pub readonly ledger: Ledger = Ledger.new(),
   tickets_issued: Int = 0,
   held: Map<Ticket, Held> = Map(),
   // Each chase that has come here, with the pointer that brought it. Without this, a network that
   // repeats packets would double the copies at every hop.
-  arrivals: Set<(ChaseId, Pointer)> = Set(),
+  chases_seen: Set<(ChaseId, Pointer)> = Set(),
 }
   // Whatever happens to a depot, a pointer is replaced only by one with a higher move count.
   claim every method { only_advances(old @pointers, @pointers) }
@@ -59,21 +59,21 @@ pub type Depot {
   }
   // Nothing that a hello should begin a chase for is missing from its truck's list.
   claim every id, entry in @outbox {
-    if @wants(entry.instruction, @latest_hello) {
-      @to_hand_over.get(entry.instruction.truck) is some(ids) and ids.has(id)
+    if @wants(entry.instruction, @pruned_at) {
+      @outbox_by_truck.get(entry.instruction.truck) is some(ids) and ids.has(id)
     }
   }
-  claim every method except [hear_truck, hand_over] { @latest_hello == old @latest_hello }
-  // The newest hello is enough to tell a first one from a repeat, even after a crash.
+  claim every method except [hear_truck, start_extra_chases] { @pruned_at == old @pruned_at }
+  // The latest hello is enough to tell a first one from a repeat, even after a crash.
   claim every (truck, moves) in @hellos_heard {
-    @greeted.get(truck) is some(newest) and newest.moves >= moves
+    @latest_hellos.get(truck) is some(newest) and newest.moves >= moves
   }
-  claim every truck, newest in @greeted.by_truck {
+  claim every truck, newest in @latest_hellos.by_truck {
     @hellos_heard.has((truck, newest.moves)) and @pointers.has_caught_up(truck, newest)
   }
   claim every method except [hear_truck] { @hellos_heard == old @hellos_heard }
   // Not even a crash makes it forget what it was handed.
-  claim every method except [submit, restart, keep] { identical(@handed, old @handed) }
+  claim every method except [submit, restart, keep] { identical(@ledger, old @ledger) }
   // A retry can't start a chase's trail again. The methods left out take on new chases.
   claim every pub method except [hear_truck, hear_depot, submit, confirmation_due, restart] {
     every ticket, held in @held { (old @held).get(ticket)?.chase == held.chase }
@@ -82,7 +82,7 @@ pub type Depot {
   claim every ticket, _ in @held { Int(ticket) <= @tickets_issued }
   // A chase counts as a repeat only once it has really arrived.
   claim every pub method except [hear_depot] {
-    every arrival in @arrivals { (old @arrivals).has(arrival) }
+    every seen in @chases_seen { (old @chases_seen).has(seen) }
   }
 
 pub fn Depot.new(id: DepotId, roads: Frozen<Roads>) -> Depot { Depot { id, roads } }
@@ -92,7 +92,7 @@ pub fn Depot.reason_to_drop(self, instruction: Instruction, now: Duration) -> Re
   claim (result is none) == @wants(instruction, now)
   claim if result is some(reason) { @is_first_reason(reason, instruction, now) }
 
-  match (@handed.first_replacement(instruction), instruction.is_late(now)) {
+  match (@ledger.first_replacement(instruction), instruction.is_late(now)) {
     (some(newer), true) if instruction.is_late(newer.at) => :too_late
     (some(newer), _) => :replaced(newer.instruction.id)
     (none, true) => :too_late
@@ -110,34 +110,34 @@ pub fn Depot.submit(edit self, instruction: Instruction, now: Duration) -> List<
   claim @outbox.get(instruction.id)?.instruction == instruction
   claim @chases_if_wanted(instruction.id, :timed, now, result) and @sends_only_first_steps(result)
   claim @begins_only_wanted(old self, now, result)
-  claim @handed.history == old @handed.history + [Received { instruction, at: now }]
+  claim @ledger.history == old @ledger.history + [Received { instruction, at: now }]
 
   @keep(instruction, now)
   @start_chase(instruction.id, :timed, now)
 }
 
-pub fn Depot.confirmation_due(edit self, round: Round, now: Duration) -> List<Effect> {
+pub fn Depot.confirmation_due(edit self, previous: TimedChase, now: Duration) -> List<Effect> {
   claim every truth: Truth { stays_true(truth, old self, self, result) }
   claim @begins_only_wanted(old self, now, result)
-  claim if (old self).awaits(:confirmation_due(@id, round)) {
-    @chases_if_wanted(round.instruction, :timed, now, result) and @sends_only_first_steps(result)
+  claim if (old self).awaits(:confirmation_due(@id, previous)) {
+    @chases_if_wanted(previous.instruction, :timed, now, result) and @sends_only_first_steps(result)
   } else {
     result == []
   }
 
-  is_latest = @outbox.get(round.instruction)?.rounds == round.number
-  if is_latest { @start_chase(round.instruction, :timed, now) } else { [] }
+  is_latest = @outbox.get(previous.instruction)?.timed_chases == previous.number
+  if is_latest { @start_chase(previous.instruction, :timed, now) } else { [] }
 }
 
-// Forgets what's only in memory. The pointers, the newest hellos, the outbox, the lists to hand
-// over, the ledger and the count of tickets are on disk.
+// Forgets what's only in memory. The pointers, the latest hellos, the outbox and its lists by
+// truck, the ledger and the count of tickets are on disk.
 pub fn Depot.crash(edit self) -> List<Effect> {
   claim every truth: Truth { stays_true(truth, old self, self, result) }
   claim sends_no_chase(result)
 
   losses = @held.values().map(held => @note(held.chase, :lost_in_crash))
   @held.clear()
-  @arrivals.clear()
+  @chases_seen.clear()
   losses
 }
 
@@ -154,8 +154,8 @@ pub fn Depot.restart(edit self, waiting: [Instruction], now: Duration) -> List<E
   claim every id, _ in @outbox { @chases_if_wanted(id, :timed, now, result) }
   claim @sends_only_first_steps(result)
   claim @begins_only_wanted(old self, now, result)
-  claim @handed.history
-    == old @handed.history + waiting.map(instruction => Received { instruction, at: now })
+  claim @ledger.history
+    == old @ledger.history + waiting.map(instruction => Received { instruction, at: now })
 
   ids = @outbox.keys().sorted() + waiting.map(instruction => instruction.id)
   for instruction in waiting {
@@ -181,18 +181,18 @@ pub fn Depot.hear_truck(edit self, truck: TruckId, message: Uplink, now: Duratio
     == old @hellos_heard + if message is :hello(here) { [(truck, here.moves)] } else { [] }
 
   // Only the first hello of a move begins a chase, and not once a later move is known.
-  claim if not (old self).is_arrival(truck, message) { sends_no_chase(result) }
+  claim if not (old self).is_hello_that_counts(truck, message) { sends_no_chase(result) }
 
   // It's welcomed, and no instruction that's kept for it is left to wait, if time runs forward.
   claim if message is :hello(here) {
     result.first() == :send(:down(@id, truck, :welcome(here.moves)))
   }
 
-  claim if (old self).is_arrival(truck, message) and now >= old @latest_hello {
-    @hands_over(old self, truck, now, result)
+  claim if (old self).is_hello_that_counts(truck, message) and now >= old @pruned_at {
+    @chases_all_for(old self, truck, now, result)
   }
 
-  claim @latest_hello <= max(old @latest_hello, now)
+  claim @pruned_at <= max(old @pruned_at, now)
   claim @sends_only_first_steps(result) and @begins_only_wanted(old self, now, result)
 
   // A hello never puts off a timed chase, or adds one.
@@ -205,7 +205,7 @@ pub fn Depot.hear_truck(edit self, truck: TruckId, message: Uplink, now: Duratio
 
   // A hello leaves each chase that's under way as it was, and nothing else takes on a new one.
   claim if message is :hello(_) { @holds_all_of(old self) }
-  claim if not (old self).is_arrival(truck, message) { (old self).holds_all_of(self) }
+  claim if not (old self).is_hello_that_counts(truck, message) { (old self).holds_all_of(self) }
 
   // A depot remembers what a truck tells it of where it is, or of where it went next.
   claim if message is :hello(news) | :goodbye(news) | :receipt(_, _, news, _) {
@@ -230,10 +230,14 @@ pub fn Depot.hear_truck(edit self, truck: TruckId, message: Uplink, now: Duratio
     :hello(here) => {
       has_moved_on = @pointers.get(truck) is some(known) and known.is_newer_than(here)
       @pointers.learn(truck, here)
-      is_first = @greeted.learn(truck, here)
+      is_first = @latest_hellos.learn(truck, here)
       @hellos_heard = proof_only(@hellos_heard + [(truck, here.moves)])
       welcome: Effect = :send(:down(@id, truck, :welcome(here.moves)))
-      if is_first and not has_moved_on { [welcome] + @hand_over(truck, now) } else { [welcome] }
+      if is_first and not has_moved_on {
+        [welcome] + @start_extra_chases(truck, now)
+      } else {
+        [welcome]
+      }
     }
     :goodbye(next) => {
       @pointers.learn(truck, next)
@@ -275,8 +279,8 @@ pub fn Depot.hear_depot(edit self, from: DepotId, message: Crosslink) -> List<Ef
   }
 
   // Only the chase that arrives is remembered as having come, or is newly held.
-  claim every (id, followed) in @arrivals {
-    (old @arrivals).has((id, followed))
+  claim every (id, followed) in @chases_seen {
+    (old @chases_seen).has((id, followed))
       or (message is :chase(_, chase) and id == chase.id() and chase.trail.hops.last() == followed)
   }
 
@@ -285,14 +289,18 @@ pub fn Depot.hear_depot(edit self, from: DepotId, message: Crosslink) -> List<Ef
   }
 
   match message {
-    :chase(ticket, chase) => @take_over(chase) + [@tell(from, :taken(ticket))]
+    :chase(ticket, chase) => @relay(chase) + [@send_to(from, :taken(ticket))]
     :taken(ticket) => {
       _ = @held.swap_remove(ticket)
       []
     }
     :query(ticket, truck, newer_than) => {
       known = @pointers.get(truck) else return []
-      if known.is_newer_than(newer_than) { [@tell(from, :lead(ticket, truck, known))] } else { [] }
+      if known.is_newer_than(newer_than) {
+        [@send_to(from, :lead(ticket, truck, known))]
+      } else {
+        []
+      }
     }
     // The chase moves on when its timer goes off, by which time the best lead should be in.
     :lead(ticket, truck, pointer) => {
@@ -332,31 +340,31 @@ pub fn Depot.answer_due(edit self, ticket: Ticket) -> List<Effect> {
 }
 
 fn Depot.keep(edit self, instruction: Instruction, now: Duration) {
-  claim @handed.history == old @handed.history + [Received { instruction, at: now }]
+  claim @ledger.history == old @ledger.history + [Received { instruction, at: now }]
 
   @outbox[instruction.id] = Unconfirmed { instruction }
-  @to_hand_over.get_or_insert(instruction.truck, []).push(instruction.id)
-  @handed.record(instruction, now)
+  @outbox_by_truck.get_or_insert(instruction.truck, []).push(instruction.id)
+  @ledger.record(instruction, now)
 }
 
 // Begins a chase for each instruction that's waiting here for a truck that has just pulled in.
-fn Depot.hand_over(edit self, truck: TruckId, now: Duration) -> List<Effect> {
+fn Depot.start_extra_chases(edit self, truck: TruckId, now: Duration) -> List<Effect> {
   claim every truth: Truth { stays_true(truth, old self, self, result) }
-  claim @latest_hello <= max(old @latest_hello, now)
+  claim @pruned_at <= max(old @pruned_at, now)
   claim @holds_all_of(old self) and @keeps_timetable(old self, result)
-  claim if now >= old @latest_hello { @hands_over(old self, truck, now, result) }
+  claim if now >= old @pruned_at { @chases_all_for(old self, truck, now, result) }
   claim @sends_only_first_steps(result) and @begins_only_wanted(old self, now, result)
   claim @id == old @id
     and identical(@pointers, old @pointers)
-    and identical(@arrivals, old @arrivals)
+    and identical(@chases_seen, old @chases_seen)
   claim every id, entry in old @outbox {
     entry.instruction.truck == truck or @outbox.get(id) == entry
   }
 
-  listed = @to_hand_over.get(truck) else return []
+  listed = @outbox_by_truck.get(truck) else return []
   ids = listed.filter(id => @is_waiting_for(truck, id, now)).sorted()
-  @latest_hello = proof_only(max(@latest_hello, now))
-  @to_hand_over[truck] = ids
+  @pruned_at = proof_only(max(@pruned_at, now))
+  @outbox_by_truck[truck] = ids
   @start_chases(ids, :extra, now)
 }
 
@@ -378,7 +386,7 @@ fn Depot.start_chases(
   claim @sends_only_first_steps(result) and @begins_only_wanted(old self, now, result)
   claim @id == old @id
     and identical(@pointers, old @pointers)
-    and identical(@arrivals, old @arrivals)
+    and identical(@chases_seen, old @chases_seen)
   claim every other: InstructionId {
     ids.has(other) or @outbox.get(other) == (old @outbox).get(other)
   }
@@ -387,7 +395,7 @@ fn Depot.start_chases(
   for done, id in ids {
     invariant every earlier in 0..done { @chases_if_wanted(ids[earlier], kind, now, effects) }
     invariant @sends_only_first_steps(effects) and @holds_all_of(old self)
-    invariant @begins_only_wanted(old self, now, effects) and identical(@handed, old @handed)
+    invariant @begins_only_wanted(old self, now, effects) and identical(@ledger, old @ledger)
 
     effects += @start_chase(id, kind, now)
   }
@@ -402,23 +410,23 @@ fn Depot.start_chase(edit self, id: InstructionId, kind: ChaseKind, now: Duratio
   claim @begins_only_wanted(old self, now, result) and @holds_all_of(old self)
   claim @id == old @id
     and identical(@pointers, old @pointers)
-    and identical(@arrivals, old @arrivals)
+    and identical(@chases_seen, old @chases_seen)
   claim every other: InstructionId {
     other == id or @outbox.get(other) == (old @outbox).get(other)
   }
 
-  Unconfirmed { instruction, attempts, rounds } =
+  Unconfirmed { instruction, attempts, timed_chases } =
     @outbox.get(id) else panic("only an instruction in the outbox is chased")
   if @reason_to_drop(instruction, now) is not none { return [] }
 
   chase = Chase { instruction, attempt: attempts + 1, trail: Trail.new(@id) }
   @outbox[id].attempts = chase.attempt
-  if kind is :extra { return @take_over(chase) }
+  if kind is :extra { return @relay(chase) }
 
-  round = Round { instruction: id, number: rounds + 1 }
-  @outbox[id].rounds = round.number
-  retry: Effect = :set_timer(retry_delay(round.number), :confirmation_due(@id, round))
-  @take_over(chase) + [retry]
+  timed = TimedChase { instruction: id, number: timed_chases + 1 }
+  @outbox[id].timed_chases = timed.number
+  retry: Effect = :set_timer(retry_delay(timed.number), :confirmation_due(@id, timed))
+  @relay(chase) + [retry]
 }
 
 // The packet that takes a chase one step on, or none if this depot knows of no way forward.
@@ -473,13 +481,13 @@ fn Depot.search(edit self, ticket: Ticket, chase: Chase, radius: Int) -> List<Ef
   asked = @roads.around(@id, radius)
   query: Crosslink = :query(ticket, chase.instruction.truck, @pointer_for(chase))
   timer = @hold(ticket, chase, :searching(radius, asked.size))
-  [@note(chase, :searched(radius, asked)), timer] + asked.map(depot => @tell(depot, query))
+  [@note(chase, :searched(radius, asked)), timer] + asked.map(depot => @send_to(depot, query))
 }
 
-fn Depot.take_over(edit self, chase: Chase) -> List<Effect> {
+fn Depot.relay(edit self, chase: Chase) -> List<Effect> {
   if chase.trail.hops.last() is some(followed) {
-    if @arrivals.has((chase.id(), followed)) { return [] }
-    @arrivals.add((chase.id(), followed))
+    if @chases_seen.has((chase.id(), followed)) { return [] }
+    @chases_seen.add((chase.id(), followed))
 
     // The chase may be the first that this depot hears of the truck's visit.
     @pointers.learn(chase.instruction.truck, followed)
@@ -497,7 +505,7 @@ fn Depot.send_shortcuts(
 ) -> List<Effect> {
   delivery = Delivery { chase: chase.id(), truck: chase.instruction.truck, caught_at, outcome }
   others = chase.trail.way_back().filter(depot => depot != @id)
-  @take_shortcut(delivery) + others.map(depot => @tell(depot, :shortcut(delivery)))
+  @take_shortcut(delivery) + others.map(depot => @send_to(depot, :shortcut(delivery)))
 }
 
 fn Depot.take_shortcut(edit self, delivery: Delivery) -> List<Effect> {
@@ -528,6 +536,8 @@ fn Depot.issue_ticket(edit self) -> Ticket {
 
 fn Depot.pointer_for(self, chase: Chase) -> Pointer? { @pointers.get(chase.instruction.truck) }
 
-fn Depot.tell(self, to: DepotId, message: Crosslink) -> Effect { :send(:across(@id, to, message)) }
+fn Depot.send_to(self, to: DepotId, message: Crosslink) -> Effect {
+  :send(:across(@id, to, message))
+}
 
 fn Depot.note(self, chase: Chase, event: Event) -> Effect { :note(chase.id(), @id, event) }

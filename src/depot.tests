@@ -120,7 +120,7 @@ test "a query is answered only with news" {
     == [:across(here, sender, :lead(senders_ticket, van, pointer(2, 2)))]
 }
 
-fn round(number: Int) -> Round { Round { instruction: InstructionId(0), number } }
+fn timed_chase(number: Int) -> TimedChase { TimedChase { instruction: InstructionId(0), number } }
 
 test "a depot that has never heard of the truck begins with a search" {
   var depot = new_depot()
@@ -129,12 +129,13 @@ test "a depot that has never heard of the truck begins with a search" {
 
 test "an instruction is chased again until any of its chases is confirmed" {
   var depot = depot_knowing(pointer(2, 2))
-  expect depot.submit(instruction(0), 0s).has(:set_timer(5m, :confirmation_due(here, round(1))))
-  expect depot.confirmation_due(round(1), 0s)
-    .has(:set_timer(10m, :confirmation_due(here, round(2))))
+  expect depot.submit(instruction(0), 0s)
+    .has(:set_timer(5m, :confirmation_due(here, timed_chase(1))))
+  expect depot.confirmation_due(timed_chase(1), 0s)
+    .has(:set_timer(10m, :confirmation_due(here, timed_chase(2))))
 
   expect events(depot.hear_depot(DepotId(2), shortcut(pointer(2, 2)))) == [:confirmed(:shown)]
-  expect depot.confirmation_due(round(2), 0s) == []
+  expect depot.confirmation_due(timed_chase(2), 0s) == []
 }
 
 test "a crash loses the chase, but not the pointer or the instruction" {
@@ -145,7 +146,7 @@ test "a crash loses the chase, but not the pointer or the instruction" {
 
   // Timers from before the crash do nothing.
   expect depot.answer_due(first_ticket) == []
-  expect depot.confirmation_due(round(1), 0s) == []
+  expect depot.confirmation_due(timed_chase(1), 0s) == []
 }
 
 test "a chase that was lost in a crash isn't taken for a repeat when it's sent again" {
@@ -173,7 +174,7 @@ test "a chase can begin in its deadline's own second, and no later" {
   now = each(1h, 1h + 1s)
   expected: List<Event> = if now == 1h { [:forwarded(pointer(2, 2))] } else { [] }
   expect events(depot.submit(Instruction { ..instruction(0), deadline: 1h }, now)) == expected
-  expect events(depot.confirmation_due(round(1), now)) == expected
+  expect events(depot.confirmation_due(timed_chase(1), now)) == expected
   _ = depot.crash()
   expect events(depot.restart([], now)) == expected
 }
@@ -182,7 +183,7 @@ test "a replaced instruction's chase runs its course, and its news is heard" {
   var depot = depot_knowing(pointer(2, 2))
   for id in 0..2 { _ = depot.submit(about_gate(id, 1h), 1h) }
   expect events(depot.answer_due(first_ticket)) == [:tried_again]
-  expect depot.confirmation_due(round(1), 1h + 5m) == []
+  expect depot.confirmation_due(timed_chase(1), 1h + 5m) == []
 
   expect events(depot.hear_depot(DepotId(2), shortcut(pointer(2, 2)))) == [:confirmed(:shown)]
 }
@@ -199,7 +200,7 @@ test "another truck's instruction replaces nothing" {
   var depot = depot_knowing(pointer(2, 2))
   _ = depot.submit(about_gate(0, 1h), 1h)
   _ = depot.submit(Instruction { ..about_gate(1, 1h), truck: TruckId(1) }, 1h)
-  expect events(depot.confirmation_due(round(1), 1h + 5m)) == [:forwarded(pointer(2, 2))]
+  expect events(depot.confirmation_due(timed_chase(1), 1h + 5m)) == [:forwarded(pointer(2, 2))]
 }
 
 fn Depot.pull_in(edit self, moves: Int, now: Duration) -> List<Effect> {
@@ -232,12 +233,12 @@ test "a hello's chase has the next number, runs beside the one before, and chang
   expect depot.pull_in(3, 5s).has(:note(attempt(2), here, :offered))
   expect depot.answer_due(first_ticket).has(:note(attempt(1), here, :offered))
 
-  effects = depot.confirmation_due(round(1), 5m)
+  effects = depot.confirmation_due(timed_chase(1), 5m)
   expect effects.has(:note(attempt(3), here, :offered))
-  expect effects.has(:set_timer(10m, :confirmation_due(here, round(2))))
+  expect effects.has(:set_timer(10m, :confirmation_due(here, timed_chase(2))))
 }
 
-test "a repeated or overtaken hello is only welcomed, even after a crash" {
+test "a repeated hello or an earlier move's is only welcomed, even after a crash" {
   var depot = depot_knowing(pointer(2, 2))
   _ = depot.submit(instruction(0), 0s)
   expect offered(depot.pull_in(5, 1m)) == [0]
@@ -290,5 +291,5 @@ test "only a truck's first hello looks at what's no longer chased, and none at a
   _ = depot.submit(Instruction { ..instruction(100), deadline: 0s }, 0s)
   _ = depot.submit(Instruction { ..instruction(101), truck: TruckId(1) }, 0s)
   _ = depot.pull_in(3, 1m)
-  expect depot.to_hand_over[van] == [InstructionId(99)]
+  expect depot.outbox_by_truck[van] == [InstructionId(99)]
 }

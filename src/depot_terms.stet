@@ -57,7 +57,7 @@ spec fn Depot.advances(self, chase: Chase, effects: [Effect]) -> Bool {
 spec fn Depot.begins_chase(self, id: InstructionId, kind: ChaseKind, effects: [Effect]) -> Bool {
   entry = @outbox.get(id) else return false
   chase = Chase { instruction: entry.instruction, attempt: entry.attempts, trail: Trail.new(@id) }
-  retry: Timer = :confirmation_due(@id, Round { instruction: id, number: entry.rounds })
+  retry: Timer = :confirmation_due(@id, TimedChase { instruction: id, number: entry.timed_chases })
   @advances(chase, effects)
     and if kind is :timed {
       any effect in effects {
@@ -68,7 +68,8 @@ spec fn Depot.begins_chase(self, id: InstructionId, kind: ChaseKind, effects: [E
 
 // This is the timer for an instruction's next timed chase, and not one that's out of date.
 spec fn Depot.awaits(self, timer: Timer) -> Bool {
-  timer is :confirmation_due(_, round) and @outbox.get(round.instruction)?.rounds == round.number
+  timer is :confirmation_due(_, previous)
+    and @outbox.get(previous.instruction)?.timed_chases == previous.number
 }
 
 // The same timers as before will begin chases, and no more of that kind are set.
@@ -79,7 +80,7 @@ spec fn Depot.keeps_timetable(self, before: Depot, effects: [Effect]) -> Bool {
 
 // The instruction is in time, and this depot has been handed nothing newer on its subject.
 pub spec fn Depot.wants(self, instruction: Instruction, now: Duration) -> Bool {
-  instruction.is_in_time(now) and not @handed.has_replacement(instruction)
+  instruction.is_in_time(now) and not @ledger.has_replacement(instruction)
 }
 
 // The reason is true, and the other one didn't come before it.
@@ -90,15 +91,15 @@ pub spec fn Depot.is_first_reason(
   now: Duration,
 ) -> Bool {
   match reason {
-    :replaced(by) => any newer in @handed.history {
+    :replaced(by) => any newer in @ledger.history {
       newer.instruction.id == by
-        and @handed.is_first_replacement(newer, instruction)
+        and @ledger.is_first_replacement(newer, instruction)
         and instruction.is_in_time(min(newer.at, now))
     }
     :too_late => not instruction.is_in_time(now)
-      and if @handed.has_replacement(instruction) {
-        any newer in @handed.history {
-          @handed.is_first_replacement(newer, instruction) and not instruction.is_in_time(newer.at)
+      and if @ledger.has_replacement(instruction) {
+        any newer in @ledger.history {
+          @ledger.is_first_replacement(newer, instruction) and not instruction.is_in_time(newer.at)
         }
       }
     :nothing_to_withdraw => false
@@ -133,7 +134,7 @@ spec fn Depot.chases_if_wanted(
 }
 
 // That goes for every instruction that was in the outbox for this truck.
-spec fn Depot.hands_over(
+spec fn Depot.chases_all_for(
   self,
   before: Depot,
   truck: TruckId,
@@ -161,7 +162,7 @@ spec fn Depot.holds_all_of(self, other: Depot) -> Bool {
 
 // The message is the first hello that this depot has heard for its move, and it knows of no later
 // move. Other news of the same move makes no difference.
-spec fn Depot.is_arrival(self, truck: TruckId, message: Uplink) -> Bool {
+spec fn Depot.is_hello_that_counts(self, truck: TruckId, message: Uplink) -> Bool {
   message is :hello(here)
     and not @hellos_heard.has((truck, here.moves))
     and if @pointers.get(truck) is some(known) { known.moves <= here.moves }
@@ -169,14 +170,14 @@ spec fn Depot.is_arrival(self, truck: TruckId, message: Uplink) -> Bool {
 
 // This chase has come here before, by the same pointer.
 spec fn Depot.is_repeat(self, chase: Chase) -> Bool {
-  chase.trail.hops.last() is some(followed) and @arrivals.has((chase.id(), followed))
+  chase.trail.hops.last() is some(followed) and @chases_seen.has((chase.id(), followed))
 }
 
 // Nothing that this depot keeps is false.
 pub spec fn Depot.fits(self, truth: Truth) -> Bool {
   (every truck, pointer in @pointers.by_truck { truth.was_at(truck, pointer) })
     and (every _, held in @held { truth.fits_chase(held.chase) })
-    and (every given in @handed.history { truth.is_genuine(given.instruction) })
+    and (every given in @ledger.history { truth.is_genuine(given.instruction) })
     and every id, entry in @outbox {
       entry.instruction.id == id and truth.is_genuine(entry.instruction)
     }

@@ -34,13 +34,13 @@ pub type Packet =
   | down(from: DepotId, to: TruckId, Downlink)
   | across(from: DepotId, to: DepotId, Crosslink)
 
-// An instruction's timed chases are its rounds, which are numbered from 1.
-pub data Round { instruction: InstructionId, number: Int }
+// An instruction's timed chases are those that no hello began. They're numbered from 1.
+pub data TimedChase { instruction: InstructionId, number: Int }
 
 pub type Timer =
   | repeat_hello(TruckId, moves: Int)
   | answer_due(DepotId, Ticket)
-  | confirmation_due(DepotId, Round)
+  | confirmation_due(DepotId, TimedChase)
 
 // Something that happened to a chase, for the report.
 pub type Event =

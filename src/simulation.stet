@@ -197,8 +197,8 @@ fn Simulation.ring(edit self, timer: Timer) -> List<Effect> {
   match timer {
     :repeat_hello(truck, moves) => @trucks[Int(truck)].repeat_hello(moves)
     :answer_due(at, ticket) => @sites[Int(at)].if_up((edit depot) => depot.answer_due(ticket))
-    :confirmation_due(at, round) =>
-      @sites[Int(at)].if_up((edit depot) => depot.confirmation_due(round, @now))
+    :confirmation_due(at, previous) =>
+      @sites[Int(at)].if_up((edit depot) => depot.confirmation_due(previous, @now))
   }
 }
 
@@ -255,7 +255,7 @@ fn Site.restart(edit self, now: Duration) -> List<Effect> {
 
   // No chase begins for an instruction that a waiting one replaces.
   claim if not old @is_up {
-    every waiting in old @unsubmitted { @depot.handed.has(waiting) }
+    every waiting in old @unsubmitted { @depot.ledger.has(waiting) }
   }
 
   claim @depot.begins_only_wanted(old @depot, now, result)
