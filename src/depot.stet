@@ -1,5 +1,5 @@
 // The rules that a depot follows.
-part depot_outbox, depot_relay, depot_terms
+part depot_outbox, depot_hellos, depot_relay, depot_terms
 
 import ./chase { Chase, ChaseId, Instruction, Outcome, Reason, Trail }
 import ./ids { DepotId, InstructionId, TruckId }
@@ -30,7 +30,7 @@ pub type Depot {
   claim every method { only_advances(old @pointers, @pointers) }
   // Only news of a delivery or a drop takes an instruction out of the outbox. The methods that
   // handle such news have claims of their own.
-  claim every method except [hear_truck, hear_depot, send_shortcuts, take_shortcut] {
+  claim every method except [hear_truck, hear_depot, end_chase, take_shortcut] {
     every id, _ in old @outbox { @outbox.has(id) }
   }
   // Nothing that a hello should begin a chase for is missing from its truck's list.
@@ -39,7 +39,9 @@ pub type Depot {
       @outbox_by_truck.get(entry.instruction.truck) is some(ids) and ids.has(id)
     }
   }
-  claim every method except [hear_truck, start_extra_chases] { @pruned_at == old @pruned_at }
+  claim every method except [hear_truck, hear_hello, start_extra_chases] {
+    @pruned_at == old @pruned_at
+  }
   // The latest hello is enough to tell a first one from a repeat, even after a crash.
   claim every (truck, moves) in @hellos_heard {
     @latest_hellos.get(truck) is some(newest) and newest.moves >= moves
@@ -47,7 +49,7 @@ pub type Depot {
   claim every truck, newest in @latest_hellos.by_truck {
     @hellos_heard.has((truck, newest.moves)) and @pointers.has_caught_up(truck, newest)
   }
-  claim every method except [hear_truck] { @hellos_heard == old @hellos_heard }
+  claim every method except [hear_truck, hear_hello] { @hellos_heard == old @hellos_heard }
   // Not even a crash makes it forget what it was handed.
   claim every method except [submit, restart, keep] { identical(@ledger, old @ledger) }
   // A retry can't start a chase's trail again. The methods left out take on new chases.
@@ -85,102 +87,22 @@ pub fn Depot.hear_truck(edit self, truck: TruckId, message: Uplink, now: Duratio
     @outbox.has(id) or (message is :receipt(_, chase, _, _) and chase.instruction.id == id)
   }
 
-  claim @hellos_heard
-    == old @hellos_heard + if message is :hello(here) { [(truck, here.moves)] } else { [] }
-
-  // Only the first hello of a move begins a chase, and not once a later move is known.
-  claim if not (old self).is_hello_that_counts(truck, message) { sends_no_chase(result) }
-
-  // It's welcomed, and no instruction that's kept for it is left to wait, if time runs forward.
-  claim if message is :hello(here) {
-    result.first() == :send(:down(@id, truck, :welcome(here.moves)))
-  }
-
-  claim if (old self).is_hello_that_counts(truck, message) and now >= old @pruned_at {
-    @chases_all_for(old self, truck, now, result)
-  }
-
-  claim @pruned_at <= max(old @pruned_at, now)
-  claim @sends_only_first_steps(result) and @begins_only_wanted(old self, now, result)
-
-  // A hello never puts off a timed chase, or adds one.
-  claim if message is :hello(_) { @keeps_timetable(old self, result) }
-
-  // Another truck's instruction keeps its count of chases.
-  claim if message is :hello(_) {
-    every id, entry in old @outbox { entry.instruction.truck == truck or @outbox.get(id) == entry }
-  }
-
-  // A hello leaves each chase that's under way as it was, and nothing else takes on a new one.
-  claim if message is :hello(_) { @holds_all_of(old self) }
-  claim if not (old self).is_hello_that_counts(truck, message) { (old self).holds_all_of(self) }
-
-  // A depot remembers what a truck tells it of where it is, or of where it went next.
-  claim if message is :hello(news) | :goodbye(news) | :receipt(_, _, news, _) {
-    @pointers.has_caught_up(truck, news)
-  }
-
-  // A receipt sends a shortcut to every other depot on the trail, however long that is.
-  claim if message is :receipt(_, chase, here, outcome) {
-    every depot: DepotId {
-      if depot != @id and chase.trail.passes(depot) {
-        result.has(:send(:across(@id, depot, :shortcut(Delivery {
-          chase: chase.id(),
-          truck: chase.instruction.truck,
-          caught_at: here,
-          outcome,
-        }))))
-      }
-    }
+  claim match message {
+    :hello(here) => @obeys_hello(old self, truck, here, now, result)
+    :goodbye(next) => @takes_news(old self, truck, next, result)
+    :receipt(_, chase, here, outcome) =>
+      @takes_news(old self, truck, here, result) and @sends_shortcuts(chase, here, outcome, result)
   }
 
   match message {
-    :hello(here) => {
-      has_moved_on = @pointers.get(truck) is some(known) and known.is_newer_than(here)
-      @pointers.learn(truck, here)
-      is_first = @latest_hellos.learn(truck, here)
-      @hellos_heard = proof_only(@hellos_heard + [(truck, here.moves)])
-      welcome: Effect = :send(:down(@id, truck, :welcome(here.moves)))
-      if is_first and not has_moved_on {
-        [welcome] + @start_extra_chases(truck, now)
-      } else {
-        [welcome]
-      }
-    }
+    :hello(here) => @hear_hello(truck, here, now)
     :goodbye(next) => {
       @pointers.learn(truck, next)
       []
     }
     :receipt(ticket, chase, here, outcome) => {
-      _ = @held.swap_remove(ticket)
       @pointers.learn(truck, here)
-      @send_shortcuts(chase, here, outcome)
+      @end_chase(ticket, chase, here, outcome)
     }
   }
-}
-
-// Begins a chase for each instruction that's waiting here for a truck that has just pulled in.
-fn Depot.start_extra_chases(edit self, truck: TruckId, now: Duration) -> List<Effect> {
-  claim every truth: Truth { stays_true(truth, old self, self, result) }
-  claim @pruned_at <= max(old @pruned_at, now)
-  claim @holds_all_of(old self) and @keeps_timetable(old self, result)
-  claim if now >= old @pruned_at { @chases_all_for(old self, truck, now, result) }
-  claim @sends_only_first_steps(result) and @begins_only_wanted(old self, now, result)
-  claim @id == old @id
-    and identical(@pointers, old @pointers)
-    and identical(@chases_seen, old @chases_seen)
-  claim every id, entry in old @outbox {
-    entry.instruction.truck == truck or @outbox.get(id) == entry
-  }
-
-  listed = @outbox_by_truck.get(truck) else return []
-  ids = listed.filter(id => @is_waiting_for(truck, id, now)).sorted()
-  @pruned_at = proof_only(max(@pruned_at, now))
-  @outbox_by_truck[truck] = ids
-  @start_chases(ids, :extra, now)
-}
-
-fn Depot.is_waiting_for(self, truck: TruckId, id: InstructionId, now: Duration) -> Bool {
-  entry = @outbox.get(id) else return false
-  entry.instruction.truck == truck and @reason_to_drop(entry.instruction, now) is none
 }

@@ -165,13 +165,16 @@ fn Depot.search(edit self, ticket: Ticket, chase: Chase, radius: Int) -> List<Ef
   [@note(chase, :searched(radius, asked)), timer] + asked.map(depot => @send_to(depot, query))
 }
 
-// Each depot is told directly, so one that has crashed doesn't keep the news from those before it.
-fn Depot.send_shortcuts(
+// Lets go of a chase that its truck has signed for, and sends the shortcuts. Each goes straight to
+// its depot, so one that has crashed doesn't keep the news from those before it.
+fn Depot.end_chase(
   edit self,
+  ticket: Ticket,
   chase: Chase,
   caught_at: Pointer,
   outcome: Outcome,
 ) -> List<Effect> {
+  _ = @held.swap_remove(ticket)
   delivery = Delivery { chase: chase.id(), truck: chase.instruction.truck, caught_at, outcome }
   others = chase.trail.way_back().filter(depot => depot != @id)
   @take_shortcut(delivery) + others.map(depot => @send_to(depot, :shortcut(delivery)))

@@ -160,12 +160,38 @@ spec fn Depot.holds_all_of(self, other: Depot) -> Bool {
   every ticket, held in other.held { @held.get(ticket) == held }
 }
 
-// The message is the first hello that this depot has heard for its move, and it knows of no later
-// move. Other news of the same move makes no difference.
-spec fn Depot.is_hello_that_counts(self, truck: TruckId, message: Uplink) -> Bool {
-  message is :hello(here)
-    and not @hellos_heard.has((truck, here.moves))
-    and if @pointers.get(truck) is some(known) { known.moves <= here.moves }
+// No chase is sent or newly held, and no list is pruned.
+spec fn Depot.begins_nothing(self, before: Depot, effects: [Effect]) -> Bool {
+  sends_no_chase(effects) and before.holds_all_of(self) and @pruned_at == before.pruned_at
+}
+
+// The depot remembers where a truck says that it is or went, but doesn't take that for a hello.
+spec fn Depot.takes_news(
+  self,
+  before: Depot,
+  truck: TruckId,
+  news: Pointer,
+  effects: [Effect],
+) -> Bool {
+  @pointers.has_caught_up(truck, news)
+    and @hellos_heard == before.hellos_heard
+    and @begins_nothing(before, effects)
+}
+
+// A shortcut goes to every other depot on the trail, however long that is.
+spec fn Depot.sends_shortcuts(
+  self,
+  chase: Chase,
+  caught_at: Pointer,
+  outcome: Outcome,
+  effects: [Effect],
+) -> Bool {
+  delivery = Delivery { chase: chase.id(), truck: chase.instruction.truck, caught_at, outcome }
+  every depot: DepotId {
+    if depot != @id and chase.trail.passes(depot) {
+      effects.has(:send(:across(@id, depot, :shortcut(delivery))))
+    }
+  }
 }
 
 // This chase has come here before, by the same pointer.
