@@ -61,9 +61,7 @@ fn Depot.start_extra_chases(edit self, truck: TruckId, now: Duration) -> List<Ef
   claim @holds_all_of(old self) and @keeps_timetable(old self, result)
   claim if now >= old @pruned_at { @chases_all_for(old self, truck, now, result) }
   claim @sends_only_first_steps(result) and @begins_only_wanted(old self, now, result)
-  claim @id == old @id
-    and identical(@pointers, old @pointers)
-    and identical(@chases_seen, old @chases_seen)
+  claim @routes_like(old self)
   claim every id, entry in old @outbox {
     entry.instruction.truck == truck or @outbox.get(id) == entry
   }
@@ -75,6 +73,8 @@ fn Depot.start_extra_chases(edit self, truck: TruckId, now: Duration) -> List<Ef
   @start_chases(ids, :extra, now)
 }
 
+// The number comes from this truck's list, but it would stay there if it were handed in again for
+// another truck. No scenario does that. Checking the truck lets a depot's claims hold regardless.
 fn Depot.is_waiting_for(self, truck: TruckId, id: InstructionId, now: Duration) -> Bool {
   entry = @outbox.get(id) else return false
   entry.instruction.truck == truck and @reason_to_drop(entry.instruction, now) is none

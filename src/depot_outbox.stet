@@ -104,9 +104,7 @@ fn Depot.start_chases(
   claim if kind is :extra { @keeps_timetable(old self, result) }
   claim @holds_all_of(old self)
   claim @sends_only_first_steps(result) and @begins_only_wanted(old self, now, result)
-  claim @id == old @id
-    and identical(@pointers, old @pointers)
-    and identical(@chases_seen, old @chases_seen)
+  claim @routes_like(old self)
   claim every other: InstructionId {
     ids.has(other) or @outbox.get(other) == (old @outbox).get(other)
   }
@@ -128,9 +126,7 @@ fn Depot.start_chase(edit self, id: InstructionId, kind: ChaseKind, now: Duratio
   claim @chases_if_wanted(id, kind, now, result) and @sends_only_first_steps(result)
   claim if kind is :extra { @keeps_timetable(old self, result) }
   claim @begins_only_wanted(old self, now, result) and @holds_all_of(old self)
-  claim @id == old @id
-    and identical(@pointers, old @pointers)
-    and identical(@chases_seen, old @chases_seen)
+  claim @routes_like(old self)
   claim every other: InstructionId {
     other == id or @outbox.get(other) == (old @outbox).get(other)
   }

@@ -194,6 +194,14 @@ spec fn Depot.sends_shortcuts(
   }
 }
 
+// Both would send any chase the same way, and take the same ones for repeats. Beginning a chase
+// keeps that, so what's claimed of one chase's first step still holds once others have begun.
+spec fn Depot.routes_like(self, before: Depot) -> Bool {
+  @id == before.id
+    and identical(@pointers, before.pointers)
+    and identical(@chases_seen, before.chases_seen)
+}
+
 // This chase has come here before, by the same pointer.
 spec fn Depot.is_repeat(self, chase: Chase) -> Bool {
   chase.trail.hops.last() is some(followed) and @chases_seen.has((chase.id(), followed))
