@@ -1,11 +1,16 @@
-// The rules that a depot follows.
+// The rules that a depot follows. It has two jobs, which share its pointers:
+// - It keeps the instructions that managers hand it, and decides when a chase begins. That's in
+//   depot_outbox, and in depot_hellos for a truck that pulls in.
+// - It passes chases on, and searches. That's in depot_relay.
+//
+// The first job gives the second a new chase by `relay`, and hears how one ended by `confirm`.
 part depot_outbox, depot_hellos, depot_relay, depot_terms
 
 import ./chase { Chase, ChaseId, Instruction, Outcome, Reason, Trail }
 import ./ids { DepotId, InstructionId, TruckId }
 import ./ledger { Ledger, Received }
 import ./pointers { Pointer, Pointers, only_advances }
-import ./protocol { Crosslink, Delivery, Effect, Event, Packet, TimedChase, Ticket, Timer, Uplink }
+import ./protocol { Crosslink, Delivery, Effect, Event, Packet, Ticket, TimedChase, Timer, Uplink }
 import ./roads { Roads }
 import ./truth { Truth }
 
@@ -13,13 +18,18 @@ pub type Depot {
   pub readonly id: DepotId,
   roads: Frozen<Roads>,
   pub readonly pointers: Pointers = Pointers.new(),
+
+  // For keeping instructions.
   pub readonly outbox: Map<InstructionId, Unconfirmed> = Map(),
-  // What each truck's next hello has to look at. It prunes what's confirmed, late or replaced.
+  pub readonly ledger: Ledger = Ledger.new(),  // All that it has been handed, even once confirmed.
+
+  // For hellos. Each looks only at its own truck's list, and prunes what's no longer chased.
   outbox_by_truck: Map<TruckId, List<InstructionId>> = Map(),
-  pruned_at: ProofOnly<Duration> = proof_only(0s),  // When a list was last pruned.
+  pruned_at: ProofOnly<Duration> = proof_only(0s),  // When any list was last pruned.
   latest_hellos: Pointers = Pointers.new(),  // By move count, and not by when they came.
   hellos_heard: ProofOnly<List<(TruckId, Int)>> = proof_only([]),  // All, by their move counts.
-  pub readonly ledger: Ledger = Ledger.new(),
+
+  // For passing chases on.
   tickets_issued: Int = 0,
   held: Map<Ticket, Held> = Map(),
   // Each chase that has come here, with the pointer that brought it. Without this, a network that
@@ -30,9 +40,11 @@ pub type Depot {
   claim every method { only_advances(old @pointers, @pointers) }
   // Only news of a delivery or a drop takes an instruction out of the outbox. The methods that
   // handle such news have claims of their own.
-  claim every method except [hear_truck, hear_depot, end_chase, take_shortcut] {
+  claim every method except [hear_truck, hear_depot, end_chase, take_shortcut, confirm] {
     every id, _ in old @outbox { @outbox.has(id) }
   }
+  // Not even a crash makes it forget what it was handed.
+  claim every method except [submit, restart, keep] { identical(@ledger, old @ledger) }
   // Nothing that a hello should begin a chase for is missing from its truck's list.
   claim every id, entry in @outbox {
     if @wants(entry.instruction, @pruned_at) {
@@ -50,8 +62,6 @@ pub type Depot {
     @hellos_heard.has((truck, newest.moves)) and @pointers.has_caught_up(truck, newest)
   }
   claim every method except [hear_truck, hear_hello] { @hellos_heard == old @hellos_heard }
-  // Not even a crash makes it forget what it was handed.
-  claim every method except [submit, restart, keep] { identical(@ledger, old @ledger) }
   // A retry can't start a chase's trail again. The methods left out take on new chases.
   claim every pub method except [hear_truck, hear_depot, submit, confirmation_due, restart] {
     every ticket, held in @held { (old @held).get(ticket)?.chase == held.chase }
@@ -65,8 +75,7 @@ pub type Depot {
 
 pub fn Depot.new(id: DepotId, roads: Frozen<Roads>) -> Depot { Depot { id, roads } }
 
-// Forgets what's only in memory. The pointers, the latest hellos, the outbox and its lists by
-// truck, the ledger and the count of tickets are on disk.
+// Forgets the chases that it holds or has seen, which are only in memory. All else is on disk.
 pub fn Depot.crash(edit self) -> List<Effect> {
   claim every truth: Truth { stays_true(truth, old self, self, result) }
   claim sends_no_chase(result)

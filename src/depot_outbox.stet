@@ -93,6 +93,9 @@ fn Depot.keep(edit self, instruction: Instruction, now: Duration) {
   @ledger.record(instruction, now)
 }
 
+// Lets go of an instruction that has reached its truck, and returns whether it was still kept here.
+fn Depot.confirm(edit self, id: InstructionId) -> Bool { @outbox.swap_remove(id) is not none }
+
 fn Depot.start_chases(
   edit self,
   ids: [InstructionId],

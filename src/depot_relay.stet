@@ -98,6 +98,7 @@ pub fn Depot.answer_due(edit self, ticket: Ticket) -> List<Effect> {
   }
 }
 
+// Takes on a chase that begins here or has just arrived, unless it's a repeat.
 fn Depot.relay(edit self, chase: Chase) -> List<Effect> {
   if chase.trail.hops.last() is some(followed) {
     if @chases_seen.has((chase.id(), followed)) { return [] }
@@ -186,7 +187,7 @@ fn Depot.take_shortcut(edit self, delivery: Delivery) -> List<Effect> {
     effects.push(:note(delivery.chase, @id, :shortened(delivery.caught_at)))
   }
 
-  if @outbox.swap_remove(delivery.chase.instruction) is not none {
+  if @confirm(delivery.chase.instruction) {
     effects.push(:note(delivery.chase, @id, :confirmed(delivery.outcome)))
   }
 

@@ -1,6 +1,8 @@
 // The terms that a depot's claims use. None of this is built into the program.
 part of depot
 
+// Passing chases on.
+
 // The chase that an effect sends to a depot or a truck, if it does.
 spec fn chase_sent(effect: Effect) -> Chase? {
   match effect {
@@ -51,6 +53,42 @@ spec fn Depot.advances(self, chase: Chase, effects: [Effect]) -> Bool {
     any effect in effects { effect is :note(id, _, :searched(_, _)) and id == chase.id() }
   }
 }
+
+// This chase has come here before, by the same pointer.
+spec fn Depot.is_repeat(self, chase: Chase) -> Bool {
+  chase.trail.hops.last() is some(followed) and @chases_seen.has((chase.id(), followed))
+}
+
+// Each chase that the other holds is held here too, at the same stage.
+spec fn Depot.holds_all_of(self, other: Depot) -> Bool {
+  every ticket, held in other.held { @held.get(ticket) == held }
+}
+
+// Both would send any chase the same way, and take the same ones for repeats. Beginning a chase
+// keeps that, so what's claimed of one chase's first step still holds once others have begun.
+spec fn Depot.routes_like(self, before: Depot) -> Bool {
+  @id == before.id
+    and identical(@pointers, before.pointers)
+    and identical(@chases_seen, before.chases_seen)
+}
+
+// A shortcut goes to every other depot on the trail, however long that is.
+spec fn Depot.sends_shortcuts(
+  self,
+  chase: Chase,
+  caught_at: Pointer,
+  outcome: Outcome,
+  effects: [Effect],
+) -> Bool {
+  delivery = Delivery { chase: chase.id(), truck: chase.instruction.truck, caught_at, outcome }
+  every depot: DepotId {
+    if depot != @id and chase.trail.passes(depot) {
+      effects.has(:send(:across(@id, depot, :shortcut(delivery))))
+    }
+  }
+}
+
+// Keeping instructions, and beginning chases.
 
 // An instruction's latest chase sets out. If it's timed, so does a timer that begins another within
 // the hour in case it's lost.
@@ -155,11 +193,6 @@ spec fn Depot.sends_only_first_steps(self, effects: [Effect]) -> Bool {
   }
 }
 
-// Each chase that the other holds is held here too, at the same stage.
-spec fn Depot.holds_all_of(self, other: Depot) -> Bool {
-  every ticket, held in other.held { @held.get(ticket) == held }
-}
-
 // No chase is sent or newly held, and no list is pruned.
 spec fn Depot.begins_nothing(self, before: Depot, effects: [Effect]) -> Bool {
   sends_no_chase(effects) and before.holds_all_of(self) and @pruned_at == before.pruned_at
@@ -178,34 +211,7 @@ spec fn Depot.takes_news(
     and @begins_nothing(before, effects)
 }
 
-// A shortcut goes to every other depot on the trail, however long that is.
-spec fn Depot.sends_shortcuts(
-  self,
-  chase: Chase,
-  caught_at: Pointer,
-  outcome: Outcome,
-  effects: [Effect],
-) -> Bool {
-  delivery = Delivery { chase: chase.id(), truck: chase.instruction.truck, caught_at, outcome }
-  every depot: DepotId {
-    if depot != @id and chase.trail.passes(depot) {
-      effects.has(:send(:across(@id, depot, :shortcut(delivery))))
-    }
-  }
-}
-
-// Both would send any chase the same way, and take the same ones for repeats. Beginning a chase
-// keeps that, so what's claimed of one chase's first step still holds once others have begun.
-spec fn Depot.routes_like(self, before: Depot) -> Bool {
-  @id == before.id
-    and identical(@pointers, before.pointers)
-    and identical(@chases_seen, before.chases_seen)
-}
-
-// This chase has come here before, by the same pointer.
-spec fn Depot.is_repeat(self, chase: Chase) -> Bool {
-  chase.trail.hops.last() is some(followed) and @chases_seen.has((chase.id(), followed))
-}
+// Staying true to what has really happened.
 
 // Nothing that this depot keeps is false.
 pub spec fn Depot.fits(self, truth: Truth) -> Bool {
