@@ -1,18 +1,23 @@
 # Messages Follow the Truck
 
-`follow` simulates depots that pass instructions to moving trucks. Each depot keeps a pointer to
-where a truck went next, stamped with the truck's move count. An instruction chases those pointers,
-and its delivery sends a shortcut to each depot on the trail. Where the trail is broken, a depot
-asks the others within 1, 2, 4… roads for a newer pointer. The command reports each chase, each
-search and whatever was dropped or is still waiting.
+A fleet manager wants to get an instruction, such as "Use gate 4", to a truck that connects to a
+different depot every few hours. No one depot knows where every truck is, so each remembers where a
+departing truck went next, and passes instructions on after it.
+
+The command `follow` simulates those depots and trucks. You give it a scenario, which lists the
+roads, the journeys, the instructions and the faults, such as crashed depots and lost packets. It
+reports how each instruction traveled, and whether it was shown to the driver, was dropped or is
+still waiting. It's for someone who designs or runs such a fleet's messaging, and wants to see what
+an outage would do before it happens. It sends nothing over a real network.
 
 ## Running it
 
+In the project's folder, build the command and run it on an example:
+
     stet release -o out/follow
     out/follow examples/broken-trail.txt
-    out/follow examples/stormy-day.txt --seed 7 --until 15:30
 
-The first of those scenarios is:
+In that scenario, a truck drives from Hull to Sheffield, and then a depot on its way crashes:
 
     road York Leeds Sheffield Derby
     road York Hull
@@ -25,7 +30,8 @@ The first of those scenarios is:
     9:00 tell T7 via Hull "Collect 12 pallets"
     9:30 tell T7 via Hull "Use gate 4"
 
-And its report is:
+The report shows the first instruction finding a way past Leeds, and the second going straight to
+Sheffield:
 
     #1 "Collect 12 pallets" for T7, sent via Hull at 09:00:00
       Chase 1
@@ -53,10 +59,40 @@ And its report is:
     At 11:30:00: 2 sent, 2 shown, 0 still waiting.
     Packets: 33 sent, 0 lost by the network, 0 duplicated.
 
-With no file, it reads standard input. The same scenario and `--seed` always give the same report.
-A run ends two hours after the scenario's last step, or at `--until`. The exit code is 0 even if
-instructions are waiting, 1 for a mistake in the scenario, 2 for a bad option or an unreadable file,
-and 3 if the report couldn't be written.
+With no file, the command reads standard input. A run ends two hours after the scenario's last step,
+or at the time that `--until` gives. `--seed` decides which packets the network's faults hit, and
+the same scenario and seed always give the same report:
+
+    out/follow examples/stormy-day.txt --seed 7 --until 15:30
+
+The exit code is 0 even if instructions are still waiting. It's 1 for a mistake in the scenario, 2
+for a bad option or an unreadable file, and 3 if the report couldn't be written.
+
+## How an instruction finds its truck
+
+A truck counts its moves, and the depot where it starts is move 0. When it moves, it sends the old
+depot a **goodbye**, which says where it went. It sends the new one a **hello**, which that depot
+answers with a **welcome**. From such news, each depot keeps a **pointer** for the truck, which is
+the latest move that it knows of and the depot that the move was to.
+
+A manager hands an instruction to any depot, which is then its **first depot**. That depot keeps the
+instruction and begins a **chase**, which is one attempt to deliver it. Each depot forwards the
+chase along its own pointer, and the depots that the chase passes through are its **trail**. The
+depot where the truck is offers it the instruction.
+
+The truck shows the instruction on the driver's screen, or else **drops** it, as it does one that
+comes too late. It answers with a **receipt**, which says what it did. Its depot passes that on to
+the others on the trail in a **shortcut**, which also gives them a pointer straight to the truck.
+Once the first depot has heard, the instruction is **confirmed**, and gets no new chase.
+
+A depot that has no pointer to follow, or gets no answer along it, begins a **search**. In each
+**round** it asks the depots within a radius, first of 1 road, then of 2, then of 4 and so on. Any
+that has a newer pointer sends it back, and that answer is a **lead**. The chase ends if a search
+has asked every depot in vain.
+
+Since a chase can fail, the first depot begins another after 5 minutes, then after waits of 10, 20
+and 40 minutes, and from then on every hour. The first chase and these are the **timed chases**. A
+hello at the first depot can also begin an **extra chase**, as "When a truck pulls in" explains.
 
 ## Scenarios
 
@@ -74,18 +110,22 @@ and 3 if the report couldn't be written.
 | `8:00 delay 1s to 30s` | From now on, a packet takes this long, so it may overtake others. It starts at 1s. |
 
 A name is one word, and has to be declared above its first use. A time is H:MM or H:MM:SS, and the
-next morning is 33:00. Timed lines can be in any order. An instruction's text runs from the first
-quote on its line to the last, so it can have quotes inside it.
+next morning is 33:00. A line that begins with a time is a step, and steps can be in any order. An
+instruction's text runs from the first quote on its line to the last, so it can have quotes inside
+it.
 
 A line ends with LF, CR LF or CR. One that begins with `#` is a comment. A comment needs a line of
-its own, so these two are mistakes:
-- a `road` line with a `#` anywhere in it, which means that no depot's name can have one;
-- a `tell` in which any quote after the first is followed by `#`, at once or after white space,
+its own, which sets two limits:
+- A `road` line can't have a `#` anywhere in it, so no depot's name can have one.
+- In a `tell`, no quote after the first can be followed by `#`, at once or after white space,
   no-break spaces included.
 
 Any other `#` in a text, a subject or a truck's name is allowed.
 
 ## Corrections, withdrawals and deadlines
+
+A manager corrects an instruction by sending a newer one on the same subject, and takes it back by
+sending a withdrawal. A deadline is the latest time at which an instruction may be shown.
 
 A subject is one word, matched exactly, and each truck's subjects are its own. Of two instructions
 on a subject, the newer has the later time on its line, or on a tie the later line. A deadline's own
@@ -114,102 +154,143 @@ So a correction that never reaches the truck can still cancel a withdrawal at it
 gate 4 is withdrawn while the truck is out of reach, and the same depot is then handed "Use gate 9",
 which misses its deadline. The depot chases neither again, and the driver still has gate 4.
 
-A depot that restarts is handed all that was sent via it while it was down before it begins any
-chase, so it doesn't send what one of those replaces.
+## Crashes and restarts
+
+A depot's pointers and the instructions that it was handed survive a crash. It loses the chases that
+were passing through, and misses every move while it's down.
+
+An instruction that's sent via a depot that's down waits with its manager, and replaces nothing at
+that depot yet. When the depot restarts, it's handed all of those, oldest first, before it begins
+any chase. So it doesn't send what one of them replaces, even if that one is now too late for a
+chase of its own.
+
+It then begins one chase for each instruction that isn't confirmed, late or replaced: first for
+those that it kept, in number order, and then for those that waited, oldest first. Each is a timed
+chase, so it moves on to the next wait, which runs from the restart.
 
 ## When a truck pulls in
 
-A depot that hears a truck's hello welcomes it, and at once begins a new chase for each instruction
-for that truck that was handed in there, in number order. It leaves out those that it has heard were
-delivered or dropped, and those that are late or replaced there.
+A depot that hears a truck's hello welcomes it, and at once begins an extra chase for each
+instruction for that truck that was handed in there, in number order. It leaves out those that are
+confirmed, and those that are late or replaced there.
 
-That's an extra chase. It takes the next number, and any that's under way runs its course beside it.
-The timed chases come just when they would have without it, since their waits of 5, 10, 20, 40 and
-60 minutes go by the chases that no hello began.
+An extra chase takes the next number, and any chase that's under way runs its course beside it. The
+timed chases come just when they would have without it.
 
-The first hello that a depot hears for each move counts, even if other news of that move got there
-first, unless the depot already knows of a later move. A repeat begins nothing, even after a crash,
-and nor does any other news.
-
-## The code
-
-src/depot.stet and src/truck.stet have the rules that each node follows, and src/protocol.stet what
-they say to each other. A node knows only the road map, the time and what it's told. Each
-keeps a ledger (src/ledger.stet), to tell which instructions are replaced. src/simulation.stet runs
-the nodes over src/network.stet. src/truth.stet and the two `_terms` files define the words that the
-claims use, and aren't built into the program. NOTES.md has the decisions that the spec left open.
+Not every hello counts for this. The first one that a depot hears for each move does, even if other
+news of that move got there first, unless the depot already knows of a later move. A repeat begins
+nothing, even after a crash, and nor does any other news.
 
 ## What's proved, and what's tested
 
-Proved of a whole run, for any scenario, however packets are lost, repeated or delayed and whichever
-depots crash:
-- Every pointer that a depot has, and every hop on a chase's trail, names a depot that the truck
-  really was at after that move. No pointer is lost, or replaced but by a higher move count.
+`stet prove --thorough` checks the proofs, and `stet test --thorough --scripts` runs the tests.
+
+### Proved of a whole run
+
+These hold for any scenario, however packets are lost, repeated or delayed, and whichever depots
+crash.
+
+- Every pointer that a depot has, and every one on a chase's trail, names a depot that the truck
+  really was at after that move. A depot never loses a pointer, and replaces it only by one with a
+  higher move count.
 - No instruction vanishes. Each one that has been sent has reached its own truck, or is still kept
   at its first depot or by the manager who's waiting for that depot to restart.
-- A truck shows nothing after its deadline, or after a newer one on its subject has reached it.
-- Each instruction that has been sent counts as exactly one of shown, dropped or still waiting. It's
-  shown just if it's on the screen, and waiting just if it hasn't reached its truck, is in time and
-  isn't replaced at its first depot. A drop has the truck's reason if it reached the truck, and
-  otherwise whichever of the first depot's came first. Printing the lists and totals is only tested.
-- A screen has only what the scenario sent to that truck, word for word and once each. What a depot
-  hears, delivered or dropped, is what the truck did.
+- A truck shows nothing after its deadline, or after a newer instruction on its subject has reached
+  it.
+- A driver's screen has only what the scenario sent to that truck, word for word and once each.
+- When a depot hears that an instruction was delivered or dropped, that's what the truck did.
+- Each instruction that has been sent counts as exactly one of shown, dropped or still waiting. It
+  counts as shown just if it's on the screen, and as waiting just if it hasn't reached its truck, is
+  in time and isn't replaced at its first depot. A drop has the truck's reason if it reached the
+  truck, and otherwise whichever of the first depot's reasons came first.
 - A depot that's down does nothing with a packet or a timer, and restarting one that's up does
   nothing.
 
-Proved of each node, whatever packets it gets and in whatever order:
+### Proved of each truck and depot
+
+These hold whatever packets it gets, and in whatever order.
+
 - A truck that moves sends its old depot a goodbye that says where it went, and its new one a hello.
+- A truck shows or drops each of its instructions that reaches it exactly once, going by the three
+  reasons above, and never shows another truck's. It answers each copy with a receipt that has the
+  copy's whole trail, and says what it did with the first.
 - A depot takes the pointer in each hello, goodbye, receipt, lead or shortcut that reaches it,
   unless it has one that's as new.
-- The move counts on a chase's trail rise strictly. A depot sends a chase only where its pointer
-  leads: to the truck if that's here, or else to the depot that it names, with that pointer added to
-  the trail that the chase came with. That holds for repeated tries too. If a lost or late answer
-  splits a chase, each copy has a trail of its own.
+- The move counts on a chase's trail rise strictly. If a lost or late answer splits a chase, each
+  copy has a trail of its own.
+- A depot sends a chase only where its pointer leads, on a repeated try as on the first. That's to
+  the truck if the pointer says that it's here, and otherwise to the depot that the pointer names,
+  with the pointer added to the trail that the chase came with.
 - A chase that arrives is sent on if the depot's pointer says that the truck is here, or is newer
   than the trail. Otherwise the depot reports a search. It ignores a chase only if that one has
   already come by the same pointer.
-- A receipt sends a shortcut to every other depot on the trail, however long that is.
-- A depot begins a chase when it's handed an instruction. While it keeps that instruction, it begins
-  another when its latest timer for it goes off, and when it restarts. Each of those chases sets a
-  timer of at most an hour.
-- The first hello that a depot hears for a move, if it knows of no later one, begins a chase for
-  each instruction that it keeps for that truck, provided that its clock never runs backward. No
-  other hello begins one, even after a crash, and nor does a goodbye or a receipt.
-- The exception to those two rules is proved too: a depot begins no chase after the deadline, or
-  once it has been handed a newer instruction on the subject, even after a crash. A restart
-  begins none for an instruction that a waiting one replaces.
+- A depot that gets a receipt sends a shortcut to every other depot on the trail, however long that
+  is.
+- A depot never begins a chase for an instruction that's late, or that's replaced by a newer one
+  that it has been handed, even after a crash. At a restart, the instructions that waited for the
+  depot already count as handed to it.
+- For an instruction that's neither late nor replaced, a depot begins a chase when it's handed the
+  instruction. For as long as it keeps it, it begins another when its latest timer for it goes off,
+  and when it restarts. Each of those chases sets a timer of at most an hour.
+- The first hello that a depot hears for a move, if it knows of no later move, begins a chase for
+  each instruction that it keeps for that truck and that's neither late nor replaced. That assumes
+  that the depot's clock never runs backward. No other hello begins a chase, even after a crash, and
+  nor does a goodbye or a receipt.
 - A depot answers each hello with a welcome, before anything else. A hello doesn't cancel or restart
   a chase that's under way, and doesn't cancel, put off or add a timed chase.
-- An instruction that reaches its truck is shown or dropped exactly once, by the three rules above,
-  and no other truck's is ever shown. The truck answers each copy with a receipt that has its whole
-  trail, and says what it did with the first.
 
 The proofs start from the scenario as it was read, and go by the moves that the trucks made. They
-don't say that a run ends, or that it can't panic. Indexes and sums are checked as it runs.
+don't say that anything is ever delivered, that a run ends, or that it can't panic. Indexes and sums
+are checked as it runs.
 
-Only tested, by examples, by random storms on up to 40 depots, and against plain models of runs
-without faults and of drops in a storm:
+### Only tested
+
+The tests run examples, and storms, which are random journeys and faults on up to 40 depots. They
+also compare runs without faults, and the drops in a storm, with plain models.
+
 - Once the network is sound, an instruction with no subject or deadline gets through if its first
   depot and its truck's are up, whichever others are down. Once all are up, none of any kind is left
-  waiting. No proof says that anything is ever delivered.
+  waiting.
 - If no packet is lost, a driver who pulls in at a depot that's up, and stays, has all that's
   waiting there in the time that a hello and an offer take, in whatever order the packets come.
-- That a hello begins chases only for its own truck, and in number order.
-- That each new chase has the next number, and that a depot begins no more once it has heard of a
-  delivery or a drop.
-- Whom a search asks, how it widens and who answers it.
-- That a depot which gets no answer tries again, and then searches.
-- The number of tries, the exact waits between tries and chases, and a truck's repeated hellos.
-- That a truck hears only the depot that it's at.
-- That moves, crashes, faults, packets and timers happen when they should, and the network's rates.
-- That a run tells each depot the right time.
-- The order of handing in and of chases after a restart, and that it chases nothing twice.
-- Reading scenarios, including their mistakes and the times and numbers that say which is newer.
-- The report's lines, including that it has one SHOWS or DROPS line for each first arrival, and
-  which characters it replaces.
+- A hello begins chases only for its own truck, and in number order.
+- Each new chase has the next number, and a confirmed instruction gets no more.
+- A restart takes in instructions and begins chases in the order given above, and chases nothing
+  twice.
+- A depot that gets no answer tries again, and then searches.
+- A search asks the depots within its radius and widens as described, and only a depot with a newer
+  pointer answers it.
+- A depot makes the right number of tries, the waits between tries and between chases are exact, and
+  a truck repeats its hello until it's welcomed.
+- A truck hears only the depot that it's at.
+- Moves, crashes, faults, packets and timers happen when they should, and each depot is told the
+  right time. The network loses and repeats packets at about the given rates.
+- A scenario is read as it's written, including the times and numbers that say which instruction is
+  newer, and its mistakes are refused.
+- The report prints the right lines, lists and totals. It has one SHOWS or DROPS line for each
+  instruction that reached its truck, and replaces just the characters that NOTES.md names.
+
+## Speed and memory
 
 A week of 400 depots, 500 trucks and 10,000 instructions (test/large.sh) takes about a second and
 100 MB, or ten seconds and 630 MB if packets take one to two minutes. Every event is kept for the
 report, so memory grows with the length of a run. The same script has a truck pull in 100,000 times
 at a depot that keeps 60,000 instructions that are late, replaced or for another truck, which takes
 about half a second.
+
+## The code
+
+src/truck.stet has the rules that a truck follows, and src/protocol.stet what trucks and depots say
+to each other. A depot's rules begin in src/depot.stet, and go on in three parts:
+- src/depot_outbox.stet keeps instructions, and begins chases for them.
+- src/depot_hellos.stet answers a truck that pulls in.
+- src/depot_relay.stet passes chases on, and searches.
+
+A truck or a depot knows only the road map, the time and what it's told. Each keeps a ledger
+(src/ledger.stet), to work out which instructions are replaced. src/simulation.stet runs them over
+src/network.stet, and src/report.stet prints the result. src/truth.stet and the two `_terms` files
+define the words that the claims use, and aren't built into the program.
+
+A module's own tests are beside it. src/example_runs/ has scenarios with their whole reports, in a
+file for each subject, and src/random_runs/ has the storms and the plain models. NOTES.md has the
+rules that must always hold, and the details that this page leaves out.
