@@ -25,52 +25,48 @@ None.
 11. A hello never puts off a timed chase.
 
 ## Other rules that a user would notice
-- A depot's pointers and the instructions that it was handed survive a crash. It loses the chases
-  that were passing through, and misses every move while it's down.
-- "Nearby" is counted in roads. Roads only decide whom a search asks: any depot can send straight to
-  any other.
-- Nothing goes around a cut. If a trail runs A > B > C and only B and C are cut off from each other,
-  the instruction waits for a mend or a move. A shortcut can lead to such a link too.
-- A depot waits 10 seconds for an answer, however slow the network is. With a delay of 5s or more a
-  search may give up just before its lead comes, and the instruction waits for the next chase.
-- Move counts rise for each copy of a chase. A lost or late answer can split one, and the report
-  lists its copies together, so a line for move 2 can come after one for move 3.
-- Instructions that share no subject may overtake each other.
-- A move takes no time. The truck says goodbye to its old depot once, which may be lost, and hello
-  to its new one every minute until it's answered.
-- A move to the depot that the truck is already at counts as a move.
-- Loss, duplication and delay apply between a truck and its depot too.
-- A depot tries a pointer three times, 10 seconds apart, before it searches. Each round of a search
-  takes 10 seconds, and the chase then follows the newest pointer that has come in.
-- A chase ends once a search has asked every depot in vain. The instruction's first depot begins a
-  new one after 5, 10, 20 and 40 minutes, then every hour, whenever it restarts and when the truck
-  pulls in, until it hears of a delivery or a drop, or rule 9 stops it. A restart's chase moves on
-  to the next of those waits, which runs from the restart.
-- Such news stops new chases, but not one that a depot is still holding. That may try again, search
-  and give up after the instruction was shown or dropped.
-- A hello counts even if it's for move 0, or if the truck has left and the depot doesn't know yet.
-- Instructions that a hello begins no chase for don't slow a truck's arrival, however many.
-- An instruction that reaches its truck too late still replaces an older withdrawal.
-- An instruction that's replaced at its first depot counts as dropped even while a chase for it is
-  under way. So a longer run may report it as shown, or as dropped for the truck's own reason.
-- A change to the network applies to the packets sent from then on, and not to those on their way.
-- An instruction that's sent via a depot that's down is handed in when that depot restarts, and
-  replaces nothing there until then. All are handed in, oldest first, before any chase begins. One
-  that's handed in too late gets no chase, but still replaces the older ones.
-- A restart begins one chase for each instruction that isn't confirmed, late or replaced: first for
-  those that the depot kept, in number order, and then for those that waited, oldest first.
-- If a newer instruction is handed in during an older one's deadline second, the older is
-  `replaced`. A second later, it's `too late`.
+
+### Scenarios
+- Each `tell` line is its own instruction, even if its text is the same as another's. They're
+  numbered and reported in the file's order, and those after `--until` are left out.
+- Steps at the same time happen in the file's order, before any packet that's due then.
 - A deadline isn't a step, so it doesn't make a run longer.
+- Crashing a depot that's down, restarting one that's up or cutting one from itself does nothing.
 - Withdrawals are checked once every line has been read, even those after `--until`. So any other
   mistake on a line is reported first.
 - The white space between a quote and a `#` is any that Unicode counts as such. Characters of no
   width, such as U+200B and U+FEFF, aren't white space.
-- Each `tell` line is its own instruction, even if its text is the same as another's. They're
-  numbered and reported in the file's order, and those after `--until` are left out.
+- A time or a delay can have at most 1,000,000 hours, which keeps the clock's arithmetic exact.
+
+### Trucks and the network
+- A move takes no time. The truck says goodbye to its old depot once, which may be lost, and hello
+  to its new one every minute until it's answered.
+- A move to the depot that the truck is already at counts as a move.
+- A hello counts even if it's for move 0, or if the truck has left and the depot doesn't know yet.
+- Instructions that a hello begins no chase for don't slow a truck's arrival, however many.
+- Loss, duplication and delay apply between a truck and its depot too. A change to the network
+  applies to the packets sent from then on, and not to those on their way.
+- Instructions that share no subject may overtake each other.
+
+### Chases and searches
+- Roads only decide whom a search asks: any depot can send straight to any other.
+- Nothing goes around a cut. If a trail runs A > B > C and only B and C are cut off from each other,
+  the instruction waits for a mend or a move. A shortcut can lead to such a link too.
+- A depot waits 10 seconds for an answer, however slow the network is. It tries a pointer three
+  times before it searches, and after each round of a search the chase follows the newest pointer
+  that has come in. With a delay of 5s or more, a search may give up just before its lead comes, and
+  the instruction waits for the next chase.
+- News of a delivery or a drop doesn't stop a chase that a depot is still holding. That may try
+  again, search and give up after the instruction was shown or dropped.
+
+### The report
 - An instruction stops counting as waiting when it's shown, even if its first depot hasn't heard.
-- Steps at the same time happen in the file's order, before any packet that's due then.
-- Crashing a depot that's down, restarting one that's up or cutting one from itself does nothing.
+- An instruction that's replaced at its first depot counts as dropped even while a chase for it is
+  under way. So a longer run may report it as shown, or as dropped for the truck's own reason.
+- If a newer instruction is handed in during an older one's deadline second, the older is
+  `replaced`. A second later, it's `too late`.
+- A lost or late answer can split a chase. Its copies are listed together, so a line for move 2 can
+  come after one for move 3.
 - A chase with just the same events as the one before it is reported in one line. A search names the
   nearest eight depots that it asked, and counts the rest.
 - A lead is reported only if it's news to the depot, and the depot still holds the chase that
@@ -78,4 +74,3 @@ None.
 - The report prints tabs and the direction marks U+200E, U+200F and U+061C as they are. It prints
   U+FFFD for any other control character or change of direction, for a line or paragraph separator,
   and for the private characters U+10FE80 to U+10FEFF.
-- A time or a delay can have at most 1,000,000 hours, which keeps the clock's arithmetic exact.
