@@ -21,7 +21,7 @@ None.
    waiting one replaces.
 10. A driver who pulls in at the depot that's keeping an instruction doesn't wait for that depot's
     next timed chase, in whatever order the packets come. The first hello that the depot hears for a
-    move begins one, if rule 9 allows and it knows of no later move.
+    move begins an extra chase, if rule 9 allows and it knows of no later move.
 11. A hello never puts off a timed chase.
 
 ## Other rules that a user would notice
